@@ -1,0 +1,3 @@
+# The Other Thunder
+
+A game for the terminal, which SPEC.md describes.

@@ -1,0 +1,3 @@
+import ./board { Square }
+
+pub fn at(name: Str) -> Square { board.parse_square(name) else panic("no such square") }
