@@ -1,10 +1,4 @@
-import ./helpers { at }
-
-fn herds_of(sizes: [(Str, Thousands)]) -> Herds {
-  var herds: Herds = [0; squares]
-  for (name, size) in sizes { herds[at(name)] = size }
-  herds
-}
+import ./helpers { at, herds_of }
 
 test "a herd steps toward the nearer thunder" {
   expect destination(at("e3"), rain: at("e5"), storm: at("b3")) == at("e4")

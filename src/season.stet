@@ -1,0 +1,91 @@
+// The state of play, and the night that changes it.
+import ./board { Square, distance, is_river, squares }
+import ./clouds { Storm }
+import ./grass { Ground }
+import ./herds { Herds, Thousands, gathered, million }
+
+pub const season_nights = 15
+pub const goal = million / 2
+
+pub type Land = [Ground; squares]
+type Nights = Int where 0 <= it <= season_nights
+
+pub type Season {
+  pub readonly herds: Herds,
+  pub readonly land: Land,
+  pub readonly rain: Square,
+  pub readonly storm: Storm,
+  pub readonly nights_passed: Nights = 0,
+  pub readonly arrived: Thousands = 0,
+  pub readonly lost: Thousands = 0,
+}
+  claim @herds.sum() + @arrived + @lost == 1000
+
+pub fn Season.new(herds: Herds, land: Land, rain: Square, storm: Storm) -> Season {
+  require herds.sum() == million
+
+  Season { herds, land, rain, storm }
+}
+
+pub fn Season.living(self) -> Int {
+  claim (result + @arrived + @lost) * 1000 == 1_000_000
+
+  @herds.sum()
+}
+
+pub fn Season.nights_left(self) -> Int { season_nights - @nights_passed }
+pub fn Season.is_over(self) -> Bool { @nights_left() == 0 or @arrived + @lost == million }
+pub fn Season.is_won(self) -> Bool { @arrived >= goal }
+
+// Plays one night, with the clouds where they have just moved to. The herds walk, then they drink,
+// graze or go hungry, and then the rain does its work.
+pub fn Season.after(self, storm: Storm, rain: Square) -> Season {
+  proved require not @is_over()
+  proved require @storm.moves().has(storm) and distance(@rain, rain) <= 3
+
+  claim result.storm == storm and result.rain == rain
+  claim result.nights_passed == @nights_passed + 1
+
+  // Nobody comes back from the river, or from the dead.
+  claim result.arrived >= @arrived and result.lost >= @lost
+
+  // Just those who walk into the river arrive.
+  claim result.arrived - @arrived == range_list(0, squares).sum(square => {
+    if is_river(square) { gathered(@herds, rain, storm.square, square, squares) } else { 0 }
+  })
+
+  // Each square has just those who walked to it and didn't starve there. The river keeps nobody.
+  claim every square in 0..squares {
+    spec came = gathered(@herds, rain, storm.square, square, squares)
+    spec hungry = if @land[square] == :grass { 0 } else { (came + 9) / 10 }
+    result.herds[square] == if is_river(square) { 0 } else { came - hungry }
+  }
+
+  // Grass rises on wet ground that the rain has left, and stands until a herd comes to it.
+  claim every square in 0..squares {
+    spec came = gathered(@herds, rain, storm.square, square, squares)
+    spec has_rain = distance(square, rain) <= 1 and not is_river(square)
+    spec stands = @land[square] == :grass and came == 0
+    spec rises = @land[square] == :wet and not has_rain
+    (result.land[square] == :grass) == (stands or rises)
+      and (result.land[square] == :wet) == (has_rain and not stands)
+  }
+
+  walked = herds.walk(@herds, rain, storm.square)
+  var living: Herds = [0; squares], land = @land, arrived = @arrived, lost = @lost
+  for square, size in walked {
+    invariant living.sum() + arrived + lost == walked[..square].sum() + @arrived + @lost
+
+    if is_river(square) {
+      arrived += size
+    } else {
+      fallen = grass.starved(size, @land[square])
+      living[square] = size - fallen
+      lost += fallen
+    }
+
+    land[square] = grass.next_ground(@land[square], size > 0, grass.is_rained_on(square, rain))
+  }
+
+  Season { herds: living, land, rain, storm, nights_passed: @nights_passed + 1, arrived, lost }
+}
