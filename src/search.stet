@@ -1,0 +1,107 @@
+// The dry storm's mind: a minimax search with alpha-beta pruning.
+import ./board { Square, distance }
+import ./clouds { Storm }
+import ./season { Season }
+
+// A line of play that the search went down: the season after each of its nights, and how hopeful
+// the last of them is for the rain.
+pub data Line { nights: List<Season>, hope: Int }
+
+// The storm wants this low, and expects the rain to want it high. A herd counts for more the
+// closer it is to the river, and for little once it's too far away to arrive in time.
+pub fn hope(season: Season) -> Int {
+  var total = 100 * season.arrived
+  for square, size in season.herds {
+    if size == 0 { continue }
+    to_go = board.rows_to_river(square)
+    total += size * if to_go <= season.nights_left() { 100 - 8 * to_go } else { 10 }
+  }
+
+  total
+}
+
+// One night, with a legal move by each cloud, leads from `before` to `after`.
+pub spec fn follows(before: Season, after: Season) -> Bool {
+  not before.is_over()
+    and before.storm.moves().has(after.storm)
+    and distance(before.rain, after.rain) <= 3
+    and after == before.after(after.storm, after.rain)
+}
+
+// These nights can really be played, one after another, from `start`.
+pub spec fn is_play(start: Season, nights: [Season]) -> Bool {
+  every at in 0..nights.size {
+    follows(if at == 0 { start } else { nights[at - 1] }, nights[at])
+  }
+}
+
+// The line is real play that goes `depth` nights ahead, or else to the end of the season, and the
+// search judged it by where it ends.
+pub spec fn is_full_line(start: Season, depth: Int, line: Line) -> Bool {
+  end = line.nights.last() else start
+  is_play(start, line.nights)
+    and line.nights.size <= depth
+    and (line.nights.size == depth or end.is_over())
+    and line.hope == hope(end)
+}
+
+// Returns the line on which both clouds play their best for `depth` nights, the storm first.
+pub fn best_line(season: Season, depth: Size) -> Line {
+  claim is_full_line(season, depth, result)
+
+  storm_turn(season, depth, Int.min_value(), Int.max_value())
+}
+
+// Earlier in the search, the rain could make sure of `floor` and the storm of `ceiling`. So a turn
+// stops looking as soon as its hope is known to be outside them.
+fn storm_turn(season: Season, depth: Size, floor: Int, ceiling: Int) -> Line {
+  claim is_full_line(season, depth, result)
+
+  if depth == 0 or season.is_over() { return Line { nights: [], hope: hope(season) } }
+  var best: Line? = none, lowest = ceiling
+  for storm in season.storm.moves() {
+    invariant if best is some(line) { is_full_line(season, depth, line) }
+
+    line = rain_turn(season, storm, depth, floor, lowest)
+    lowest = min(lowest, line.hope)
+    if best is not some(known) or line.hope < known.hope { best = line }
+    if lowest <= floor { break }
+  }
+
+  best else panic("the storm always has a move")
+}
+
+fn rain_turn(season: Season, storm: Storm, depth: Size, floor: Int, ceiling: Int) -> Line {
+  proved require depth > 0 and not season.is_over() and season.storm.moves().has(storm)
+  claim is_full_line(season, depth, result)
+
+  var best: Line? = none, highest = floor
+  for rain in promising_first(season, storm, depth) {
+    invariant if best is some(line) { is_full_line(season, depth, line) }
+
+    next = season.after(storm, rain)
+    rest = storm_turn(next, depth - 1, highest, ceiling)
+    highest = max(highest, rest.hope)
+    if best is not some(known) or rest.hope > known.hope {
+      var nights = rest.nights
+      nights.insert(0, next)
+      best = Line { nights, hope: rest.hope }
+    }
+
+    if highest >= ceiling { break }
+  }
+
+  best else panic("the rain can always stay")
+}
+
+// Trying the rain's best moves first prunes more. On a line's last night, sorting them would be
+// all the work that it could save.
+fn promising_first(season: Season, storm: Storm, depth: Size) -> List<Square> {
+  proved require not season.is_over() and season.storm.moves().has(storm)
+  claim every rain in result { distance(season.rain, rain) <= 3 }
+
+  moves = clouds.rain_moves(season.rain)
+  if depth == 1 { return moves }
+  scored = moves.map(rain => (rain, hope(season.after(storm, rain))))
+  scored.sorted_by(((_, outlook)) => -outlook).map(((rain, _)) => rain)
+}

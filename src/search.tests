@@ -1,0 +1,35 @@
+import ./helpers { at, herds_of, season_after }
+import ./plains
+
+// Tries every line, with no pruning and no ordering.
+fn plain_minimax(season: Season, depth: Int) -> Int {
+  if depth == 0 or season.is_over() { return hope(season) }
+  outcomes = season.storm.moves().map(storm => {
+    replies = clouds.rain_moves(season.rain)
+      .map(rain => plain_minimax(season.after(storm, rain), depth - 1))
+    replies.max() else panic("the rain has no move")
+  })
+
+  outcomes.min() else panic("the storm has no move")
+}
+
+test "pruning changes nothing, and every night of the line is best play" (choices: List<(u8, u8)>) {
+  season = season_after(choices)
+  line = best_line(season, 2)
+  expect line.hope == plain_minimax(season, 2)
+  for at, night in line.nights { expect plain_minimax(night, 1 - at) == line.hope }
+}
+
+test "pruning changes nothing three nights ahead" {
+  season = plains.opening()
+  line = best_line(season, 3)
+  expect line.hope == plain_minimax(season, 3)
+  for at, night in line.nights { expect plain_minimax(night, 2 - at) == line.hope }
+}
+
+test "the storm keeps a herd from the river" {
+  storm = Storm { square: at("c3"), heading: :north }
+  season = Season.new(herds_of([("e6", 1000)]), [:bare; board.squares], at("e6"), storm)
+  [night] = best_line(season, 1).nights else panic("a line of one night")
+  expect night.storm.square == at("e5") and night.arrived == 0
+}
