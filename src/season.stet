@@ -36,6 +36,7 @@ pub fn Season.living(self) -> Int {
 pub fn Season.nights_left(self) -> Int { season_nights - @nights_passed }
 pub fn Season.is_over(self) -> Bool { @nights_left() == 0 or @arrived + @lost == million }
 pub fn Season.is_won(self) -> Bool { @arrived >= goal }
+pub fn Season.has_half_left(self) -> Bool { @arrived + @living() >= goal }
 
 // Plays one night, with the clouds where they have just moved to. The herds walk, then they drink,
 // graze or go hungry, and then the rain does its work.

@@ -1,0 +1,31 @@
+// What the storm finds when it looks ahead.
+import ./clouds { Storm }
+import ./search
+import ./season { Season }
+
+pub const foresight = 4
+
+// A prophecy holds no numbers of its own. They're all read from the line that was searched.
+pub type Prophecy { pub readonly start: Season, pub readonly nights: List<Season> }
+  claim 1 <= @nights.size <= foresight and search.is_play(@start, @nights)
+  claim @nights == search.best_line(@start, foresight).nights
+
+pub fn Prophecy.new(season: Season) -> Prophecy {
+  require not season.is_over()
+  claim result.start == season
+
+  Prophecy { start: season, nights: search.best_line(season, foresight).nights }
+}
+
+// The storm plays the first move of the line that it foretells.
+pub fn Prophecy.storm(self) -> Storm {
+  claim not @start.is_over() and @start.storm.moves().has(result)
+
+  @nights[0].storm
+}
+
+pub fn Prophecy.end(self) -> read Season { @nights[@nights.size - 1] }
+
+// How many thousands lie down on the line, and how many reach the river.
+pub fn Prophecy.fallen(self) -> Int { @end().lost - @start.lost }
+pub fn Prophecy.drinking(self) -> Int { @end().arrived - @start.arrived }

@@ -1,0 +1,28 @@
+// What the dry storm says.
+import ./numbers { in_words, thousands_in_words }
+import ./prophecy { Prophecy }
+
+pub fn foretell(prophecy: Prophecy) -> Text {
+  nights = prophecy.nights.size
+  when = if nights == 1 { "Tonight" } else { "In {in_words(nights)} nights" }
+  sentence = "{when}, {thousands_in_words(prophecy.fallen())} of these lie down."
+  if aside(prophecy) is some(more) { "{sentence} {more}" } else { sentence }
+}
+
+// Adds the most telling other thing that happens on the line, if there is one.
+fn aside(prophecy: Prophecy) -> Text? {
+  (start, end) = (prophecy.start, prophecy.end())
+  drinking = thousands_in_words(prophecy.drinking())
+  if end.is_won() and not start.is_won() {
+    return "And {drinking} drink, and that's your half. I looked for another way."
+  }
+
+  if prophecy.drinking() > 0 { return "I can spare you the {drinking} who drink." }
+  if prophecy.fallen() == 0 { return "I will look again." }
+  if end.nights_left() == 0 { return "The rest never see the river." }
+  if start.has_half_left() and not end.has_half_left() {
+    return "After that, you no longer have half."
+  }
+
+  none
+}
