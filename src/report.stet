@@ -1,0 +1,44 @@
+// Tells what each herd did in a night.
+import ./board { Square, name, squares }
+import ./herds
+import ./picture { head_count }
+import ./season { Season }
+
+// Gives each herd a line. Herds that meet are listed together, and share one fate.
+pub fn night(before: Season, after: Season) -> Text {
+  (rain, storm) = (after.rain, after.storm.square)
+  walked = herds.walk(before.herds, rain, storm)
+  var lines = List<Text>()
+  for to in reverse 0..squares {
+    var origins = List<Square>()
+    for from, size in before.herds {
+      if size > 0 and herds.destination(from, rain, storm) == to { origins.push(from) }
+    }
+
+    for at, from in origins {
+      path = if from == to { name(to) } else { "{name(from)} > {name(to)}" }
+      size = head_count(before.herds[from]).pad_start(9)
+      deed = "  {path.pad_end(7)} {size} {conduct(from, rain, storm)}"
+      if at < origins.size - 1 {
+        lines.push(deed)
+      } else {
+        together = if origins.size > 1 { "as one herd, " } else { "" }
+        lines.push(deed.pad_end(44) + together + fate(to, walked[to] - after.herds[to]))
+      }
+    }
+  }
+
+  lines.join("\n")
+}
+
+fn conduct(herd: Square, rain: Square, storm: Square) -> Text {
+  thunder = herds.nearer_thunder(herd, rain, storm) else return "stand torn"
+  caller = if thunder == rain { "you" } else { "the storm" }
+  if thunder == herd { "wait under {caller}" } else { "follow {caller}" }
+}
+
+// `gone` is how many came to the square and aren't on it by morning.
+fn fate(square: Square, gone: Int) -> Text {
+  if board.is_river(square) { return "they reach the river" }
+  if gone == 0 { "they graze" } else { "{head_count(gone)} lie down" }
+}

@@ -1,0 +1,19 @@
+import ./clouds { Storm }
+import ./helpers { at, herds_of }
+import ./season { Land }
+
+test "every herd's step and fate is told" {
+  var land: Land = [:bare; squares]
+  land[at("b2")] = :grass
+  sizes = herds_of([("g6", 300), ("h4", 200), ("e5", 150), ("b3", 100), ("a2", 130), ("c3", 120)])
+  before = Season.new(sizes, land, at("g5"), Storm { square: at("a1"), heading: :north })
+  after = before.after(Storm { square: at("c3"), heading: :north_east }, at("g7"))
+  expect night(before, after) == """
+      g6 > g7   300,000 follow you              they reach the river
+      h4 > h5   200,000 follow you              20,000 lie down
+      e5        150,000 stand torn              15,000 lie down
+      b3 > c3   100,000 follow the storm
+      c3        120,000 wait under the storm    as one herd, 22,000 lie down
+      a2 > b2   130,000 follow the storm        they graze
+    """
+}
