@@ -1,6 +1,8 @@
-// The Other Thunder, a game for the terminal.
+// The Other Thunder, a game for the terminal. Only this module reads or prints.
 import cli
-import ./picture
+import io
+import ./commands
+import ./game { Game }
 import ./plains
 
 // Lead a million wildebeest to the river as the rain, while a dry storm calls them the other way.
@@ -8,10 +10,18 @@ data Options {}
 
 Options is cli.Cli
 
+fn play() {
+  var game = Game(plains.opening()), input = io.stdin()
+  Console.print(game.introduce())
+  while not game.season.is_over() {
+    command = if input.read_line() is some(line) { commands.parse(line) } else { :quit }
+    Console.print("\n{game.respond(command)}")
+    if command == :quit { return }
+  }
+}
+
 fn main() -> u8 {
   _ = cli.read<Options>("thunder") catch e { return cli.report(e) }
-  season = plains.opening()
-  Console.print(picture.draw(season, season.storm))
-  Console.print(picture.legend)
+  play() catch e { return io.report(2, "thunder: {e}") }
   0
 }

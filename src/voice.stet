@@ -1,6 +1,8 @@
 // What the dry storm says.
+import unicode/wrapping
 import ./numbers { in_words, thousands_in_words }
 import ./prophecy { Prophecy }
+import ./season { Season }
 
 pub fn foretell(prophecy: Prophecy) -> Text {
   nights = prophecy.nights.size
@@ -25,4 +27,15 @@ fn aside(prophecy: Prophecy) -> Text? {
   }
 
   none
+}
+
+pub fn farewell(season: Season) -> Str {
+  if season.is_won() { return "They will never know which of us it was. I will." }
+  if season.arrived == 0 { return "I only ever made a sound. They did the rest." }
+  "Some of them drank. They will tell the calves that thunder means water."
+}
+
+// Sets a speech apart, and fits it to an 80-column terminal.
+pub fn quoted(speech: Str) -> Text {
+  "  " + wrapping.at_spaces("\"{speech}\"", 74.0, word => F64(word.size)).join("\n   ")
 }

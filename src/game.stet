@@ -1,0 +1,121 @@
+// A game as a conversation: a command comes in, and text goes out.
+import ./board { Square, name }
+import ./clouds
+import ./commands { Command }
+import ./pages
+import ./picture { head_count }
+import ./prophecy { Prophecy }
+import ./report
+import ./search
+import ./season { Season, goal }
+import ./voice
+
+pub type Game { pub readonly season: Season, pub readonly latest: Prophecy }
+  // What the storm says and does tonight was worked out from the plain as it really is.
+  claim @season.is_over() or @latest.start == @season
+
+pub fn Game.new(season: Season) -> Game {
+  require not season.is_over()
+
+  Game { season, latest: Prophecy(season) }
+}
+
+pub fn Game.introduce(self) -> Text {
+  require not @season.is_over()
+
+  "{pages.welcome}\n\n{@scene()}"
+}
+
+pub fn Game.respond(edit self, command: Command) -> Text {
+  require not @season.is_over()
+
+  // A legal move plays one night, against the storm's move that was shown. Nothing else does.
+  spec rain = match command {
+    :move(to) => some(to)
+    :stay => some(old @season.rain)
+    else => none
+  }
+
+  claim if rain is some(to) and board.distance(old @season.rain, to) <= 3 {
+    search.follows(old @season, @season)
+      and @season.rain == to
+      and @season.storm == (old @latest).storm()
+  } else {
+    identical(self, old self)
+  }
+
+  match command {
+    :move(to) => @refusal(to) else @pass_night(to)
+    :stay => @pass_night(@season.rain)
+    :board => @scene()
+    :help => "{pages.help}\n\n{@prompt()}"
+    :quit => "The rain moves off.\n{picture.tally(@season)}"
+    :unknown => "The herds don't know that sound.\n{@prompt()}"
+  }
+}
+
+fn Game.refusal(self, to: Square) -> Text? {
+  if clouds.rain_can_reach(@season.rain, to) { return none }
+  steps = board.distance(@season.rain, to)
+  "{name(to)} is {steps} steps away, and you can go {clouds.rain_reach}.\n{@prompt()}"
+}
+
+fn Game.pass_night(edit self, rain: Square) -> Text {
+  proved require not @season.is_over() and clouds.rain_can_reach(@season.rain, rain)
+
+  before = @season
+  after = before.after(@latest.storm(), rain)
+  @season = after
+  if not after.is_over() { @latest = Prophecy(after) }
+
+  var passages: List<Text> = ["You rain on {name(rain)}.\n{report.night(before, after)}"]
+  if after.is_over() {
+    passages.push(ending(after))
+  } else {
+    if turning_point(before, after) is some(news) { passages.push(news) }
+    passages.push(@scene())
+  }
+
+  passages.join("\n\n")
+}
+
+fn Game.scene(self) -> Text {
+  storm = @latest.storm()
+  lines: List<Text> = [
+    picture.draw(@season, storm),
+    picture.legend,
+    "",
+    "The dry storm blows {storm.heading.words} to {name(storm.square)}, and says quietly:",
+    voice.quoted(voice.foretell(@latest)),
+    "",
+    @prompt(),
+  ]
+  lines.join("\n")
+}
+
+fn Game.prompt(self) -> Text {
+  "You are over {name(@season.rain)}. Where to? (a square, stay, board, help, quit)"
+}
+
+fn turning_point(before: Season, after: Season) -> Str? {
+  if after.is_won() and not before.is_won() {
+    return "Half the million has reached the river. You have won. Bring the rest if you can."
+  }
+
+  if before.has_half_left() and not after.has_half_left() {
+    return "Fewer than half are left. You can't win now, but you can still bring some home."
+  }
+
+  none
+}
+
+fn ending(season: Season) -> Text {
+  closing = if season.living() == 0 { "The plain is empty." } else { "The season is over." }
+  verdict = if season.is_won() {
+    "You win: {head_count(season.arrived)} stand in the river."
+  } else {
+    "The dry storm wins: you are {head_count(goal - season.arrived)} short."
+  }
+
+  "{closing}\n{picture.tally(season)}\n\n{voice.quoted(voice.farewell(season))}\n\n{verdict}"
+}

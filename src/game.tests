@@ -1,0 +1,51 @@
+import ./board { squares }
+import ./clouds { Storm }
+import ./helpers { at, herds_of }
+import ./herds { Thousands }
+
+// The rain starts by the river on the east, and the storm far away in the south-west.
+fn game_of(sizes: [(Str, Thousands)]) -> Game {
+  storm = Storm { square: at("a1"), heading: :east }
+  Game(Season.new(herds_of(sizes), [:bare; squares], at("i6"), storm))
+}
+
+fn Game.hear(edit self, line: Str) -> Text { @respond(commands.parse(line)) }
+
+test "only a legal move costs a night" {
+  var game = game_of([("i6", 1000)])
+  expect game.hear("e6").starts_with("e6 is 4 steps away, and you can go 3.\n")
+  expect game.hear("moo").starts_with("The herds don't know that sound.\n")
+  expect game.hear("help").contains("Bring 500,000 to the river")
+  expect game.hear("board").starts_with("Night 1 of 15 ")
+  expect game.season.nights_passed == 0
+  expect game.hear("stay").contains("Night 2 of 15     Living 900,000   Arrived 0   Lost 100,000")
+}
+
+test "exactly half wins, and the season goes on" {
+  var game = game_of([("i6", 500), ("a2", 500)])
+  expect game.hear("i7").contains("You have won.")
+  expect not game.hear("stay").contains("You have won.")
+}
+
+test "a thousand short of half loses" {
+  var game = game_of([("i6", 499), ("a2", 501)]), last = game.hear("i7")
+  while not game.season.is_over() { last = game.hear("stay") }
+
+  expect game.season.nights_passed == 15
+  expect last.contains("The season is over.\n")
+  expect last.ends_with("The dry storm wins: you are 1,000 short.")
+}
+
+test "the player is told when fewer than half are left" {
+  var game = game_of([("i6", 1000)])
+  for _ in 0..6 { expect not game.hear("stay").contains("You can't win now") }
+  expect game.hear("stay").contains("You can't win now")
+}
+
+test "the game ends when the plain is empty" {
+  var game = game_of([("i6", 1000)])
+  reply = game.hear("i7")
+  expect game.season.is_over()
+  expect reply.contains("The plain is empty.\nLiving 0   Arrived 1,000,000   Lost 0\n")
+  expect reply.ends_with("You win: 1,000,000 stand in the river.")
+}
