@@ -59,7 +59,7 @@ fn storm_turn(season: Season, depth: Size, floor: Int, ceiling: Int) -> Line {
 
   if depth == 0 or season.is_over() { return Line { nights: [], hope: hope(season) } }
   var best: Line? = none, lowest = ceiling
-  for storm in season.storm.moves() {
+  for storm in likely_storms(season, depth) {
     invariant if best is some(line) { is_full_line(season, depth, line) }
 
     line = rain_turn(season, storm, depth, floor, lowest)
@@ -76,7 +76,7 @@ fn rain_turn(season: Season, storm: Storm, depth: Size, floor: Int, ceiling: Int
   claim is_full_line(season, depth, result)
 
   var best: Line? = none, highest = floor
-  for rain in promising_first(season, storm, depth) {
+  for rain in likely_rains(season, storm, depth) {
     invariant if best is some(line) { is_full_line(season, depth, line) }
 
     next = season.after(storm, rain)
@@ -94,9 +94,27 @@ fn rain_turn(season: Season, storm: Storm, depth: Size, floor: Int, ceiling: Int
   best else panic("the rain can always stay")
 }
 
-// Trying the rain's best moves first prunes more. On a line's last night, sorting them would be
-// all the work that it could save.
-fn promising_first(season: Season, storm: Storm, depth: Size) -> List<Square> {
+// Trying the best moves first prunes more. A storm's move is rated by a search of one night, or on
+// a line's last night by what happens if the rain stays.
+fn likely_storms(season: Season, depth: Size) -> List<Storm> {
+  proved require not season.is_over()
+  claim every storm in result { season.storm.moves().has(storm) }
+
+  rated = season.storm.moves().map(storm => {
+    outlook = if depth > 1 {
+      rain_turn(season, storm, 1, Int.min_value(), Int.max_value()).hope
+    } else {
+      hope(season.after(storm, season.rain))
+    }
+
+    (storm, outlook)
+  })
+
+  rated.sorted_by(((_, outlook)) => outlook).map(((storm, _)) => storm)
+}
+
+// On a line's last night, rating the rain's moves would be all the work that it could save.
+fn likely_rains(season: Season, storm: Storm, depth: Size) -> List<Square> {
   proved require not season.is_over() and season.storm.moves().has(storm)
   claim every rain in result { distance(season.rain, rain) <= 3 }
 
