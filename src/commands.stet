@@ -1,7 +1,7 @@
 // What the player can type.
 import ./board { Square }
 
-pub type Command = move(Square) | stay | board | help | quit | unknown
+pub type Command = move(Square) | stay | preview(Square) | board | help | quit | unknown
 
 pub fn parse(line: [u8]) -> Command {
   text = line.utf8_lossy().lower_ascii()
@@ -10,6 +10,11 @@ pub fn parse(line: [u8]) -> Command {
     [] | ["board"] => :board
     ["help"] | ["?"] => :help
     ["quit"] => :quit
+    ["try", word] => if board.parse_square(word) is some(square) {
+      :preview(square)
+    } else {
+      :unknown
+    }
     [word] => if board.parse_square(word) is some(square) { :move(square) } else { :unknown }
     else => :unknown
   }
@@ -18,6 +23,8 @@ pub fn parse(line: [u8]) -> Command {
 expect parse("b1") == :move(1)
 expect parse("  B1 \t") == :move(1)
 expect parse("Stay") == :stay
+expect parse("try c1") == :preview(2)
+expect parse("try") == :unknown
 expect parse("") == :board
 expect parse("j1") == :unknown
 expect parse("b1 c1") == :unknown

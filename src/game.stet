@@ -47,6 +47,7 @@ pub fn Game.respond(edit self, command: Command) -> Text {
   match command {
     :move(to) => @refusal(to) else @pass_night(to)
     :stay => @pass_night(@season.rain)
+    :preview(to) => @refusal(to) else @preview(to)
     :board => @scene()
     :help => "{pages.help}\n\n{@prompt()}"
     :quit => "The rain moves off.\n{picture.tally(@season)}"
@@ -58,6 +59,13 @@ fn Game.refusal(self, to: Square) -> Text? {
   if clouds.rain_can_reach(@season.rain, to) { return none }
   steps = board.distance(@season.rain, to)
   "{name(to)} is {steps} steps away, and you can go {clouds.rain_reach}.\n{@prompt()}"
+}
+
+fn Game.preview(self, rain: Square) -> Text {
+  proved require not @season.is_over() and clouds.rain_can_reach(@season.rain, rain)
+
+  after = @season.after(@latest.storm(), rain)
+  "If you rain on {name(rain)}:\n{report.night(@season, after)}\n\n{@prompt()}"
 }
 
 fn Game.pass_night(edit self, rain: Square) -> Text {
@@ -94,7 +102,7 @@ fn Game.scene(self) -> Text {
 }
 
 fn Game.prompt(self) -> Text {
-  "You are over {name(@season.rain)}. Where to? (a square, stay, board, help, quit)"
+  "You are over {name(@season.rain)}. Where to? (a square, stay, try SQUARE, board, help, quit)"
 }
 
 fn turning_point(before: Season, after: Season) -> Str? {

@@ -21,6 +21,15 @@ test "only a legal move costs a night" {
   expect game.hear("stay").contains("Night 2 of 15     Living 900,000   Arrived 0   Lost 100,000")
 }
 
+test "a move can be tried for free, and then does just that" {
+  var game = game_of([("i6", 600), ("a2", 400)])
+  expect game.hear("try e6").starts_with("e6 is 4 steps away")
+  tried = game.hear("try h6").lines()[1..3].join("\n")
+  expect tried.starts_with("  i6 > h6   600,000 follow you              60,000 lie down\n  a2")
+  expect game.season.nights_passed == 0
+  expect game.hear("h6").starts_with("You rain on h6.\n{tried}\n")
+}
+
 test "exactly half wins, and the season goes on" {
   var game = game_of([("i6", 500), ("a2", 500)])
   expect game.hear("i7").contains("You have won.")
