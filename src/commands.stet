@@ -1,13 +1,14 @@
 // What the player can type.
 import ./board { Square }
 
-pub type Command = move(Square) | stay | preview(Square) | board | help | quit | unknown
+pub type Command = move(Square) | stay | preview(Square) | why | board | help | quit | unknown
 
 pub fn parse(line: [u8]) -> Command {
   text = line.utf8_lossy().lower_ascii()
   match text.words().list() {
     ["stay"] => :stay
     [] | ["board"] => :board
+    ["why"] => :why
     ["help"] | ["?"] => :help
     ["quit"] => :quit
     ["try", word] => if board.parse_square(word) is some(square) {

@@ -10,7 +10,11 @@ import ./search
 import ./season { Season, goal }
 import ./voice
 
-pub type Game { pub readonly season: Season, pub readonly latest: Prophecy }
+pub type Game {
+  pub readonly season: Season,
+  pub readonly latest: Prophecy,
+  earlier: List<Prophecy> = [],
+}
   // What the storm says and does tonight was worked out from the plain as it really is.
   claim @season.is_over() or @latest.start == @season
 
@@ -48,6 +52,7 @@ pub fn Game.respond(edit self, command: Command) -> Text {
     :move(to) => @refusal(to) else @pass_night(to)
     :stay => @pass_night(@season.rain)
     :preview(to) => @refusal(to) else @preview(to)
+    :why => @explain()
     :board => @scene()
     :help => "{pages.help}\n\n{@prompt()}"
     :quit => "The rain moves off.\n{picture.tally(@season)}"
@@ -74,7 +79,7 @@ fn Game.pass_night(edit self, rain: Square) -> Text {
   before = @season
   after = before.after(@latest.storm(), rain)
   @season = after
-  if not after.is_over() { @latest = Prophecy(after) }
+  if not after.is_over() { @earlier.push(replace(edit @latest, Prophecy(after))) }
 
   var passages: List<Text> = ["You rain on {name(rain)}.\n{report.night(before, after)}"]
   if after.is_over() {
@@ -87,22 +92,41 @@ fn Game.pass_night(edit self, rain: Square) -> Text {
   passages.join("\n\n")
 }
 
+// The rain's moves on tonight's line are the best that the storm could find for it, so showing them
+// now would play the game for the player. They're shown a night later.
+fn Game.explain(self) -> Text {
+  var passages: List<Text> = [
+    "The line behind tonight's prophecy. Your own moves stay hidden until tomorrow,\n"
+      + "and the storm will think again each night.\n{report.line_of_play(@latest, shows_rain: false)}",
+  ]
+  if @earlier.last() is some(previous) {
+    passages.push(
+      "The line behind last night's:\n{report.line_of_play(previous, shows_rain: true)}"
+    )
+  }
+
+  passages.push(@prompt())
+  passages.join("\n\n")
+}
+
 fn Game.scene(self) -> Text {
   storm = @latest.storm()
-  lines: List<Text> = [
+  var lines: List<Text> = [
     picture.draw(@season, storm),
     picture.legend,
     "",
     "The dry storm blows {storm.heading.words} to {name(storm.square)}, and says quietly:",
-    voice.quoted(voice.foretell(@latest)),
-    "",
-    @prompt(),
   ]
-  lines.join("\n")
+  if @earlier.first_where(old_one => old_one.is_due(@season)) is some(due) {
+    lines.push(voice.quoted(voice.reckon(due, @season)))
+  }
+
+  lines.push(voice.quoted(voice.foretell(@latest)))
+  "{lines.join("\n")}\n\n{@prompt()}"
 }
 
 fn Game.prompt(self) -> Text {
-  "You are over {name(@season.rain)}. Where to? (a square, stay, try SQUARE, board, help, quit)"
+  "You are over {name(@season.rain)}. Where to? (a square, stay, try SQUARE, why, board, help, quit)"
 }
 
 fn turning_point(before: Season, after: Season) -> Str? {

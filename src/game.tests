@@ -30,6 +30,36 @@ test "a move can be tried for free, and then does just that" {
   expect game.hear("h6").starts_with("You rain on h6.\n{tried}\n")
 }
 
+test "why shows the storm's part of tonight's line, and all of last night's" {
+  var game = game_of([("i5", 1000)])
+
+  // The storm is too far off to matter, so its moves tie. So do several of the rain's, and each
+  // cloud takes the first.
+  expect game.hear("why").lines()[2..6].join("\n") == """
+         night     storm      rain  lie down    arrive
+             1        a3         ?   100,000         0
+             2        a5         ?         0   900,000
+        in all                       100,000   900,000
+    """
+
+  _ = game.hear("stay")
+  expect game.hear("why").contains("""
+    The line behind last night's:
+         night     storm      rain  lie down    arrive
+             1        a3        h6   100,000         0
+             2        a5        h7         0   900,000
+    """)
+}
+
+test "the storm owns up to a prophecy when it comes due" {
+  var game = game_of([("a1", 1000)])
+  for _ in 0..3 { expect not game.hear("stay").contains("nights ago") }
+  unwrapped = game.hear("stay").words().list().join(" ")
+  expect unwrapped.contains(
+    "Four nights ago I said three hundred and forty-four thousand. Count them."
+  )
+}
+
 test "exactly half wins, and the season goes on" {
   var game = game_of([("i6", 500), ("a2", 500)])
   expect game.hear("i7").contains("You have won.")

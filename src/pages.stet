@@ -32,6 +32,7 @@ pub const help = """
     e4       move to e4, and let the night pass
     stay     let the night pass where you are
     try e4   see what the herds would do, without moving
+    why      see the line of play behind the storm's prophecy
     board    show the plain again
     quit     leave
   """

@@ -29,3 +29,8 @@ pub fn Prophecy.end(self) -> read Season { @nights[@nights.size - 1] }
 // How many thousands lie down on the line, and how many reach the river.
 pub fn Prophecy.fallen(self) -> Int { @end().lost - @start.lost }
 pub fn Prophecy.drinking(self) -> Int { @end().arrived - @start.arrived }
+
+// Whether its full term has just run out. A shorter one foresaw the end of the game instead.
+pub fn Prophecy.is_due(self, now: Season) -> Bool {
+  @nights.size == foresight and now.nights_passed == @end().nights_passed
+}

@@ -1,7 +1,8 @@
-// Tells what each herd did in a night.
+// Tells what happens in a night, or on a line of play.
 import ./board { Square, name, squares }
 import ./herds
 import ./picture { head_count }
+import ./prophecy { Prophecy }
 import ./season { Season }
 
 // Gives each herd a line. Herds that meet are listed together, and share one fate.
@@ -42,3 +43,28 @@ fn fate(square: Square, gone: Int) -> Text {
   if board.is_river(square) { return "they reach the river" }
   if gone == 0 { "they graze" } else { "{head_count(gone)} lie down" }
 }
+
+pub fn line_of_play(prophecy: Prophecy, shows_rain: Bool) -> Text {
+  var lines: List<Text> = [table_row(["night", "storm", "rain", "lie down", "arrive"])]
+  for at, after in prophecy.nights {
+    before = if at == 0 { prophecy.start } else { prophecy.nights[at - 1] }
+    lines.push(table_row([
+      "{after.nights_passed}",
+      name(after.storm.square),
+      if shows_rain { name(after.rain) } else { "?" },
+      head_count(after.lost - before.lost),
+      head_count(after.arrived - before.arrived),
+    ]))
+  }
+
+  lines.push(table_row([
+    "in all",
+    "",
+    "",
+    head_count(prophecy.fallen()),
+    head_count(prophecy.drinking()),
+  ]))
+  lines.join("\n")
+}
+
+fn table_row(cells: [Text]) -> Text { cells.map(cell => cell.pad_start(10)).join("") }

@@ -4,6 +4,20 @@ import ./numbers { in_words, thousands_in_words }
 import ./prophecy { Prophecy }
 import ./season { Season }
 
+const on_more_fallen: List<Text> = [
+  "I had thought better of you.",
+  "I didn't ask for so many.",
+  "They believed us both.",
+  "You needn't help me.",
+]
+
+const on_fewer_fallen: List<Text> = [
+  "I am patient.",
+  "The others are only late.",
+  "It's still a long way to the river.",
+  "I don't mind being wrong slowly.",
+]
+
 pub fn foretell(prophecy: Prophecy) -> Text {
   nights = prophecy.nights.size
   when = if nights == 1 { "Tonight" } else { "In {in_words(nights)} nights" }
@@ -28,6 +42,18 @@ fn aside(prophecy: Prophecy) -> Text? {
 
   none
 }
+
+// Sets a prophecy that has come due beside what really happened.
+pub fn reckon(prophecy: Prophecy, now: Season) -> Text {
+  fallen = now.lost - prophecy.start.lost
+  said = "{capitalized(in_words(prophecy.nights.size))} nights ago I said {thousands_in_words(prophecy.fallen())}."
+  if fallen == prophecy.fallen() { return "{said} Count them." }
+
+  remarks = if fallen > prophecy.fallen() { on_more_fallen } else { on_fewer_fallen }
+  "{said} It was {thousands_in_words(fallen)}. {remarks[now.nights_passed % remarks.size]}"
+}
+
+fn capitalized(word: Str) -> Text { word[..1].upper_ascii() + word[1..] }
 
 pub fn farewell(season: Season) -> Str {
   if season.is_won() { return "They will never know which of us it was. I will." }

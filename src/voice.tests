@@ -34,3 +34,12 @@ test "what's spoken is what happens when the line is played out" (choices: List<
   fallen = thousands_in_words(season.lost - start.lost)
   expect foretell(prophecy).starts_with("{when}, {fallen} of these lie down.")
 }
+
+test "a reckoning gives both the number that was foretold and the real one" {
+  storm = Storm { square: at("a1"), heading: :east }
+  bare = Season.new(herds_of([("a1", 1000)]), [:bare; squares], at("i7"), storm)
+  lush = Season.new(bare.herds, [:grass; squares], bare.rain, storm)
+  (famine, plenty) = (Prophecy(bare), Prophecy(lush))
+  expect reckon(famine, plenty.end())
+    == "Four nights ago I said three hundred and forty-four thousand. It was none. I am patient."
+}
