@@ -3,15 +3,17 @@ import cli
 import io
 import ./commands
 import ./game { Game }
-import ./plains
+import ./plains { Region }
 
 // Lead a million wildebeest to the river as the rain, while a dry storm calls them the other way.
-data Options {}
+data Options {
+  plain: Region = :ndutu,  // ndutu is the kindest, then seronera, and grumeti is the hardest
+}
 
-Options is cli.Cli
+Options is cli.Cli { plain as "--plain" }
 
-fn play() {
-  var game = Game(plains.opening()), input = io.stdin()
+fn play(plain: Region) {
+  var game = Game(plain.opening()), input = io.stdin()
   Console.print(game.introduce())
   while not game.season.is_over() {
     command = if input.read_line() is some(line) { commands.parse(line) } else { :quit }
@@ -21,7 +23,7 @@ fn play() {
 }
 
 fn main() -> u8 {
-  _ = cli.read<Options>("thunder") catch e { return cli.report(e) }
-  play() catch e { return io.report(2, "thunder: {e}") }
+  options = cli.read<Options>("thunder") catch e { return cli.report(e) }
+  play(options.plain) catch e { return io.report(2, "thunder: {e}") }
   0
 }

@@ -13,6 +13,6 @@ test "quitting, or the end of input, leaves the game" with scenarios {
   })
 }
 
-test "an unknown option is refused" with scenarios {
-  with_game(() => { expect run_command("--sunshine").exit_code == 2 })
+test "an unknown plain is refused" with scenarios {
+  with_game(() => { expect run_command("--plain sahara").exit_code == 2 })
 }

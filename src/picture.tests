@@ -4,7 +4,7 @@ import ./plains
 const opening: [u8] = embed "../test/opening.txt"
 
 test "the opening position" {
-  season = plains.opening()
+  season = plains.Region.seronera.opening()
   expect draw(season, season.storm) + "\n" == opening.utf8_lossy()
 }
 

@@ -1,4 +1,4 @@
-// The plain on which a season begins.
+// The plains on which a season can begin.
 import ./board { Square, squares }
 import ./clouds { Storm }
 import ./herds { Herds, Thousands }
@@ -6,6 +6,15 @@ import ./season { Land, Season }
 
 // A map shows the land from north to south, without the river. A dot is bare ground, # is grass,
 // and a number is a herd. R is the rain, and S is the dry storm, which starts out blowing south.
+const ndutu_map = """
+  .    .    .    .    .    .    .    .    .
+  .    .    #    .    .    .    #    .    S
+  .    #    .    .    R    #    .    #    .
+  #    180  .    #    .    #    .    170  .
+  .    #    150  #    220  .    #    .    #
+  .    .    #    140  #    .    140  #    .
+  """
+
 const seronera_map = """
   .    .    .    .    .    .    .    .    .
   .    .    S    .    .    .    .    #    .
@@ -15,7 +24,23 @@ const seronera_map = """
   .    120  #    150  #    .    140  #    100
   """
 
-pub fn opening() -> Season { read_map(seronera_map) }
+const grumeti_map = """
+  .    .    .    .    .    .    .    .    .
+  .    .    .    .    .    .    S    .    .
+  .    .    .    R    .    .    .    .    .
+  .    #    .    .    #    .    .    .    120
+  170  .    #    .    .    .    160  #    .
+  .    140  .    #    190  #    .    .    220
+  """
+
+// From the kindest to the hardest.
+pub table Region | map: Str {
+  ndutu          | ndutu_map
+  seronera       | seronera_map
+  grumeti        | grumeti_map
+}
+
+pub fn Region.opening(self) -> Season { read_map(@map) }
 
 fn read_map(map: Str) -> Season {
   var herds: Herds = [0; squares], land: Land = [:bare; squares]

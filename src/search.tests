@@ -21,7 +21,7 @@ test "pruning changes nothing, and every night of the line is best play" (choice
 }
 
 test "pruning changes nothing three nights ahead" {
-  season = plains.opening()
+  season = plains.Region.seronera.opening()
   line = best_line(season, 3)
   expect line.hope == plain_minimax(season, 3)
   for at, night in line.nights { expect plain_minimax(night, 2 - at) == line.hope }

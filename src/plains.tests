@@ -1,0 +1,23 @@
+import ./prophecy { Prophecy }
+
+test "every plain begins with a million on land" {
+  season = each(Region.all).opening()
+  expect season.living() == 1000 and not season.is_over()
+}
+
+// test/win.sh shows that each plain can be won.
+test "marching north ahead of the largest herd loses" {
+  set_time_limit(120s)
+  var season = each(Region.all).opening()
+  lead = each(1, 2, 3)
+  while not season.is_over() and season.has_half_left() {
+    herd = season.herds.find_max_by(size => size) else panic("no squares")
+    ahead = min(board.row(herd) + lead, board.rows - 1)
+    target = board.square_at(board.column(herd), ahead) else panic("off the board")
+    rain =
+      clouds.rain_moves(season.rain).min_by(to => board.distance(to, target)) else panic("no move")
+    season = season.after(Prophecy(season).storm(), rain)
+  }
+
+  expect not season.is_won()
+}
