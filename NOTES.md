@@ -21,3 +21,17 @@
    are what happens on that line.
 6. Neither cloud makes a move that the rules forbid, and a mistyped line never costs a night.
 7. The game can be won, but not by just marching north.
+
+## Other rules that a player would notice
+- Nothing is random: the same moves on the same plain always get the same answers.
+- The clouds may share a square, and then every herd is torn. Either may go over the river.
+- One square of grass feeds a herd of any size for a night. Hooves don't harm wet ground, and rain
+  doesn't harm grass.
+- The game ends after night 15, or once the plain is empty. Herds still on it count as living, and
+  not as arrived. It goes on after half is out of reach, and says so when fewer than half are left.
+- A prophecy counts all who lie down from tonight to the end of its line. It's shorter than four
+  nights only if the game ends on that line. The storm owns up to each four-night one when it's due.
+- `why` hides the rain's moves on tonight's line, since they would play the game for you. It shows
+  last night's line in full.
+- Commands ignore case and extra spaces. An empty line shows the plain, and the end of input quits.
+- The exit code is 0 whoever wins, and 2 for a wrong option or input that can't be read.
