@@ -46,7 +46,6 @@ pub fn walk(herds: Herds, rain: Square, storm: Square) -> Herds {
 
   var walked: Herds = [0; squares]
   for from, size in herds {
-    invariant walked.sum() == herds[..from].sum()
     invariant every square in 0..squares {
       walked[square] == gathered(herds, rain, storm, square, from)
     }

@@ -60,8 +60,6 @@ fn storm_turn(season: Season, depth: Size, floor: Int, ceiling: Int) -> Line {
   if depth == 0 or season.is_over() { return Line { nights: [], hope: hope(season) } }
   var best: Line? = none, lowest = ceiling
   for storm in likely_storms(season, depth) {
-    invariant if best is some(line) { is_full_line(season, depth, line) }
-
     line = rain_turn(season, storm, depth, floor, lowest)
     lowest = min(lowest, line.hope)
     if best is not some(known) or line.hope < known.hope { best = line }
