@@ -19,6 +19,7 @@ pub fn Prophecy.new(season: Season) -> Prophecy {
 
 // The storm plays the first move of the line that it foretells.
 pub fn Prophecy.storm(self) -> Storm {
+  claim result == @nights[0].storm
   claim not @start.is_over() and @start.storm.moves().has(result)
 
   @nights[0].storm
