@@ -14,7 +14,7 @@ const on_more_fallen: List<Text> = [
 const on_fewer_fallen: List<Text> = [
   "I am patient.",
   "The others are only late.",
-  "It's still a long way to the river.",
+  "The season isn't over.",
   "I don't mind being wrong slowly.",
 ]
 
