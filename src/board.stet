@@ -25,6 +25,18 @@ pub fn distance(from: Square, to: Square) -> Int {
   (column(to) - column(from)).abs() + (row(to) - row(from)).abs()
 }
 
+// The two squares share a side, on a board that's nine squares wide.
+pub spec fn are_neighbors(one: Square, other: Square) -> Bool {
+  (one - other).abs() == 9 or ((one - other).abs() == 1 and max(one, other) % 9 != 0)
+}
+
+// No walk is shorter than the distance, and `step_toward` shows that one is as short.
+pub proof fn distance_counts_steps(from: Square, next: Square, to: Square) {
+  claim distance(from, to) >= 0 and (distance(from, to) == 0) == (from == to)
+  claim (distance(from, next) == 1) == are_neighbors(from, next)
+  claim if are_neighbors(from, next) { distance(from, to) <= 1 + distance(next, to) }
+}
+
 // Takes one step along the longer gap, or north or south if the gaps are equal.
 pub fn step_toward(from: Square, to: Square) -> Square {
   claim if from == to {
@@ -32,6 +44,9 @@ pub fn step_toward(from: Square, to: Square) -> Square {
   } else {
     distance(from, result) == 1 and distance(result, to) == distance(from, to) - 1
   }
+
+  // It leaves its column only if that's strictly the longer gap.
+  claim (column(result) != column(from)) == (2 * (row(to) - row(from)).abs() < distance(from, to))
 
   east = column(to) - column(from)
   north = row(to) - row(from)

@@ -20,7 +20,7 @@ pub fn Prophecy.new(season: Season) -> Prophecy {
 // The storm plays the first move of the line that it foretells.
 pub fn Prophecy.storm(self) -> Storm {
   claim result == @nights[0].storm
-  claim not @start.is_over() and @start.storm.moves().has(result)
+  claim not @start.is_over() and clouds.may_blow(@start.storm, result)
 
   @nights[0].storm
 }

@@ -23,7 +23,7 @@ pub fn hope(season: Season) -> Int {
 // One night, with a legal move by each cloud, leads from `before` to `after`.
 pub spec fn follows(before: Season, after: Season) -> Bool {
   not before.is_over()
-    and before.storm.moves().has(after.storm)
+    and clouds.may_blow(before.storm, after.storm)
     and distance(before.rain, after.rain) <= 3
     and after == before.after(after.storm, after.rain)
 }
@@ -70,7 +70,7 @@ fn storm_turn(season: Season, depth: Size, floor: Int, ceiling: Int) -> Line {
 }
 
 fn rain_turn(season: Season, storm: Storm, depth: Size, floor: Int, ceiling: Int) -> Line {
-  proved require depth > 0 and not season.is_over() and season.storm.moves().has(storm)
+  proved require depth > 0 and not season.is_over() and clouds.may_blow(season.storm, storm)
   claim is_full_line(season, depth, result)
 
   var best: Line? = none, highest = floor
@@ -96,7 +96,7 @@ fn rain_turn(season: Season, storm: Storm, depth: Size, floor: Int, ceiling: Int
 // a line's last night by what happens if the rain stays.
 fn likely_storms(season: Season, depth: Size) -> List<Storm> {
   proved require not season.is_over()
-  claim every storm in result { season.storm.moves().has(storm) }
+  claim every storm in result { clouds.may_blow(season.storm, storm) }
 
   rated = season.storm.moves().map(storm => {
     outlook = if depth > 1 {
@@ -113,7 +113,7 @@ fn likely_storms(season: Season, depth: Size) -> List<Storm> {
 
 // On a line's last night, rating the rain's moves would be all the work that it could save.
 fn likely_rains(season: Season, storm: Storm, depth: Size) -> List<Square> {
-  proved require not season.is_over() and season.storm.moves().has(storm)
+  proved require not season.is_over() and clouds.may_blow(season.storm, storm)
   claim every rain in result { distance(season.rain, rain) <= 3 }
 
   moves = clouds.rain_moves(season.rain)

@@ -42,7 +42,7 @@ pub fn Season.has_half_left(self) -> Bool { @arrived + @living() >= goal }
 // graze or go hungry, and then the rain does its work.
 pub fn Season.after(self, storm: Storm, rain: Square) -> Season {
   proved require not @is_over()
-  proved require @storm.moves().has(storm) and distance(@rain, rain) <= 3
+  proved require clouds.may_blow(@storm, storm) and distance(@rain, rain) <= 3
 
   claim result.storm == storm and result.rain == rain
   claim result.nights_passed == @nights_passed + 1
