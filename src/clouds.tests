@@ -1,4 +1,5 @@
 import ./helpers { at }
+import ./model { course, place }
 
 fn storm_choices(square: Str, heading: Heading) -> Text {
   Storm { square: at(square), heading }.moves().map(next => board.name(next.square)).join(" ")
@@ -21,4 +22,12 @@ test "the storm always has a move, and never hovers" {
   storm = Storm { square: each(0..squares), heading: each(Heading.all) }
   expect not storm.moves().is_empty()
   expect storm.moves().all(next => next.square != storm.square)
+}
+
+test "from every square and heading, each cloud has just the model's moves" {
+  storm = Storm { square: each(0..squares), heading: each(Heading.all) }
+  expect storm.moves().map(next => course(next))
+    == course(storm).moves().sorted_by(next => next.bearing)
+  expect rain_moves(storm.square).map(to => place(to)) == place(storm.square).rain_moves()
+  expect storm.heading.words == model.compass[course(storm).bearing / 45]
 }

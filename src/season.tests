@@ -1,4 +1,5 @@
 import ./helpers { at, herds_of }
+import ./model { Model, course, place }
 
 // A bare plain, with the storm about to blow along its southern edge from a1.
 fn bare_plain(sizes: [(Str, Thousands)], rain: Str) -> Season {
@@ -53,74 +54,28 @@ test "a herd that steps into the river has arrived" {
   expect season.is_won() and not season.is_over()
 }
 
-// A slow model of the rules, which shares no code with them.
-data Place { x: Int, y: Int }
+test "any season agrees with the model" (
+  starts: [u8; 8],
+  first_storm: Storm,
+  first_rain: Square,
+  choices: [(u8, u8); season_nights],
+) {
+  var sizes: Herds = [0; squares]
+  for at, size in [1, 9, 40, 100, 150, 200, 249, 251] { sizes[Int(starts[at]) % 54] += size }
 
-data Model {
-  herds: Map<Place, Int>,
-  grass: Set<Place> = Set(),
-  last_rain: Map<Place, Int> = Map(),
-  arrived: Int = 0,
-  lost: Int = 0,
-}
-
-fn place(square: Int) -> Place { Place { x: square % 9, y: square / 9 } }
-fn Place.steps_to(self, other: Place) -> Int { (@x - other.x).abs() + (@y - other.y).abs() }
-
-fn Place.toward(self, thunder: Place) -> Place {
-  if self == thunder { return self }
-  if (thunder.y - @y).abs() >= (thunder.x - @x).abs() {
-    Place { x: @x, y: if thunder.y > @y { @y + 1 } else { @y - 1 } }
-  } else {
-    Place { x: if thunder.x > @x { @x + 1 } else { @x - 1 }, y: @y }
-  }
-}
-
-fn Model.play(edit self, night: Int, storm: Place, rain: Place) {
-  var moved = Map<Place, Int>()
-  for from, size in @herds {
-    var to = from
-    if from.steps_to(rain) < from.steps_to(storm) { to = from.toward(rain) }
-    if from.steps_to(storm) < from.steps_to(rain) { to = from.toward(storm) }
-    if to.y == 6 { @arrived += size } else { moved.get_or_insert(to, 0) += size }
-  }
-
-  @herds = Map()
-  for spot, size in moved {
-    fallen = if @grass.has(spot) { 0 } else { (size + 9) / 10 }
-    @grass.retain(other => other != spot)
-    @lost += fallen
-    if fallen < size { @herds[spot] = size - fallen }
-  }
-
-  for square in 0..54 {
-    spot = place(square)
-    if spot.steps_to(rain) <= 1 and not @grass.has(spot) { @last_rain[spot] = night }
-    if @last_rain.get(spot) is some(rained) and rained + 2 == night + 1 { _ = @grass.add(spot) }
-  }
-}
-
-test "any season agrees with the model" (starts: [u8; 8], choices: [(u8, u8); season_nights]) {
-  var sizes: Herds = [0; squares], model = Model { herds: Map() }
-  for at, size in [1, 9, 40, 100, 150, 200, 249, 251] {
-    square = Int(starts[at]) % 54
-    sizes[square] += size
-    model.herds.get_or_insert(place(square), 0) += size
-  }
-
-  var season = Season.new(sizes, [:bare; squares], 31, Storm { square: 20, heading: :north })
-  for night, (storm_choice, rain_choice) in choices {
+  var season = Season.new(sizes, [:bare; squares], first_rain, first_storm)
+  var expected = Model(season)
+  for (storm_choice, rain_choice) in choices {
     if season.is_over() { break }
     storms = season.storm.moves()
     rains = clouds.rain_moves(season.rain)
-    season = season.after(storms[storm_choice % storms.size], rains[rain_choice % rains.size])
-    model.play(night, place(season.storm.square), place(season.rain))
+    (storm, rain) = (storms[storm_choice % storms.size], rains[rain_choice % rains.size])
+    expect expected.storm.moves().has(course(storm)) and expected.rain.rain_moves().has(place(rain))
 
-    expect (season.arrived, season.lost) == (model.arrived, model.lost)
-    for square in 0..squares {
-      expect season.herds[square] == (model.herds.get(place(square)) else 0)
-      expect (season.land[square] == :grass) == model.grass.has(place(square))
-    }
+    season = season.after(storm, rain)
+    expected.play(course(storm), place(rain))
+    expect Model(season) == expected
+    expect season.is_over() == expected.is_over()
   }
 
   expect season.is_over()
