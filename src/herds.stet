@@ -39,6 +39,8 @@ pub spec fn gathered(herds: Herds, rain: Square, storm: Square, square: Int, cou
 
 // Moves every herd at once.
 pub fn walk(herds: Herds, rain: Square, storm: Square) -> Herds {
+  proved require herds.sum() <= million
+  claim never panics
   claim result.sum() == herds.sum()
   claim every square in 0..squares {
     result[square] == gathered(herds, rain, storm, square, squares)
@@ -46,6 +48,7 @@ pub fn walk(herds: Herds, rain: Square, storm: Square) -> Herds {
 
   var walked: Herds = [0; squares]
   for from, size in herds {
+    invariant walked.sum() == herds[..from].sum()
     invariant every square in 0..squares {
       walked[square] == gathered(herds, rain, storm, square, from)
     }

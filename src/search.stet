@@ -1,6 +1,7 @@
 // The dry storm's mind: a minimax search with alpha-beta pruning.
 import ./board { Square, distance }
 import ./clouds { Storm }
+import ./minimax { can_hold, is_best_play, move_holds }
 import ./season { Season }
 
 // A line of play that the search went down: the season after each of its nights, and how hopeful
@@ -10,8 +11,19 @@ pub data Line { nights: List<Season>, hope: Int }
 // The storm wants this low, and expects the rain to want it high. A herd counts for more the
 // closer it is to the river, and for little once it's too far away to arrive in time.
 pub fn hope(season: Season) -> Int {
+  claim result == minimax.worth(season)
+
+  // The storm never counts the dead as hope, nor the living as nothing.
+  claim 10 * (1000 - season.lost) <= result <= 100 * (1000 - season.lost)
+
   var total = 100 * season.arrived
   for square, size in season.herds {
+    invariant total
+      == 100 * season.arrived + range_list(0, square).sum(done => minimax.herd_worth(season, done))
+    invariant 10 * season.herds[..square].sum()
+      <= total - 100 * season.arrived
+      <= 100 * season.herds[..square].sum()
+
     if size == 0 { continue }
     to_go = board.rows_to_river(square)
     total += size * if to_go <= season.nights_left() { 100 - 8 * to_go } else { 10 }
@@ -47,19 +59,40 @@ pub spec fn is_full_line(start: Season, depth: Int, line: Line) -> Bool {
 
 // Returns the line on which both clouds play their best for `depth` nights, the storm first.
 pub fn best_line(season: Season, depth: Size) -> Line {
+  claim never panics except ["deep recursion"]
   claim is_full_line(season, depth, result)
+
+  // The storm can hold the rain to this line's hope, and to no less.
+  claim can_hold(season, depth, result.hope) and not can_hold(season, depth, result.hope - 1)
+  claim is_best_play(season, depth, result.nights, result.hope)
 
   storm_turn(season, depth, Int.min_value(), Int.max_value())
 }
 
 // Earlier in the search, the rain could make sure of `floor` and the storm of `ceiling`. So a turn
-// stops looking as soon as its hope is known to be outside them.
+// stops looking as soon as its hope is known to be outside them. Its line is exact only between
+// the two, but its hope is on the right side of every limit there.
 fn storm_turn(season: Season, depth: Size, floor: Int, ceiling: Int) -> Line {
+  proved require floor < ceiling
   claim is_full_line(season, depth, result)
+  claim every limit in floor..ceiling { can_hold(season, depth, limit) == (result.hope <= limit) }
+  claim if floor < result.hope < ceiling { is_best_play(season, depth, result.nights, result.hope) }
 
   if depth == 0 or season.is_over() { return Line { nights: [], hope: hope(season) } }
   var best: Line? = none, lowest = ceiling
-  for storm in likely_storms(season, depth) {
+  storms = likely_storms(season, depth)
+  for at, storm in storms {
+    invariant floor < lowest and (best is none) == (at == 0)
+    invariant lowest == if best is some(known) { min(ceiling, known.hope) } else { ceiling }
+    invariant every limit in floor..lowest {
+      every tried in storms[..at] { not move_holds(season, tried, depth, limit) }
+    }
+
+    invariant every limit in lowest..ceiling { can_hold(season, depth, limit) }
+    invariant if best is some(known) and known.hope < ceiling {
+      is_best_play(season, depth, known.nights, known.hope)
+    }
+
     line = rain_turn(season, storm, depth, floor, lowest)
     lowest = min(lowest, line.hope)
     if best is not some(known) or line.hope < known.hope { best = line }
@@ -71,11 +104,31 @@ fn storm_turn(season: Season, depth: Size, floor: Int, ceiling: Int) -> Line {
 
 fn rain_turn(season: Season, storm: Storm, depth: Size, floor: Int, ceiling: Int) -> Line {
   proved require depth > 0 and not season.is_over() and clouds.may_blow(season.storm, storm)
+  proved require floor < ceiling
   claim is_full_line(season, depth, result)
+  claim every limit in floor..ceiling {
+    move_holds(season, storm, depth, limit) == (result.hope <= limit)
+  }
+
+  claim if floor < result.hope < ceiling { is_best_play(season, depth, result.nights, result.hope) }
 
   var best: Line? = none, highest = floor
-  for rain in likely_rains(season, storm, depth) {
+  rains = likely_rains(season, storm, depth)
+  for at, rain in rains {
     invariant if best is some(line) { is_full_line(season, depth, line) }
+    invariant highest < ceiling and (best is none) == (at == 0)
+    invariant highest == if best is some(line) { max(floor, line.hope) } else { floor }
+    invariant every limit in highest..ceiling {
+      every tried in rains[..at] { can_hold(season.after(storm, tried), depth - 1, limit) }
+    }
+
+    invariant every limit in floor..highest { not move_holds(season, storm, depth, limit) }
+    invariant if best is some(line) and line.hope > floor {
+      line.nights.first() is some(first)
+        and first.storm == storm
+        and not can_hold(first, depth - 1, line.hope - 1)
+        and is_best_play(first, depth - 1, line.nights[1..], line.hope)
+    }
 
     next = season.after(storm, rain)
     rest = storm_turn(next, depth - 1, highest, ceiling)
@@ -96,7 +149,11 @@ fn rain_turn(season: Season, storm: Storm, depth: Size, floor: Int, ceiling: Int
 // a line's last night by what happens if the rain stays.
 fn likely_storms(season: Season, depth: Size) -> List<Storm> {
   proved require not season.is_over()
+  claim not result.is_empty()
   claim every storm in result { clouds.may_blow(season.storm, storm) }
+  claim every storm: Storm {
+    if clouds.may_blow(season.storm, storm) { result.has(storm) }
+  }
 
   rated = season.storm.moves().map(storm => {
     outlook = if depth > 1 {
@@ -115,6 +172,9 @@ fn likely_storms(season: Season, depth: Size) -> List<Storm> {
 fn likely_rains(season: Season, storm: Storm, depth: Size) -> List<Square> {
   proved require not season.is_over() and clouds.may_blow(season.storm, storm)
   claim every rain in result { distance(season.rain, rain) <= 3 }
+  claim every rain: Square {
+    if distance(season.rain, rain) <= 3 { result.has(rain) }
+  }
 
   moves = clouds.rain_moves(season.rain)
   if depth == 1 { return moves }

@@ -44,6 +44,7 @@ pub fn Season.after(self, storm: Storm, rain: Square) -> Season {
   proved require not @is_over()
   proved require clouds.may_blow(@storm, storm) and distance(@rain, rain) <= 3
 
+  claim never panics
   claim result.storm == storm and result.rain == rain
   claim result.nights_passed == @nights_passed + 1
 
@@ -76,6 +77,7 @@ pub fn Season.after(self, storm: Storm, rain: Square) -> Season {
   var living: Herds = [0; squares], land = @land, arrived = @arrived, lost = @lost
   for square, size in walked {
     invariant living.sum() + arrived + lost == walked[..square].sum() + @arrived + @lost
+    invariant arrived >= 0 and lost >= 0
 
     if is_river(square) {
       arrived += size
