@@ -120,3 +120,28 @@ pub fn Model.play(edit self, storm: Course, rain: Place) {
 
   @last_rain.retain((_, rained) => rained + 2 > tomorrow)
 }
+
+pub fn Model.after(self, storm: Course, rain: Place) -> Model {
+  var next = self
+  next.play(storm, rain)
+  next
+}
+
+const worth_by_row = [52, 60, 68, 76, 84, 92]
+
+pub fn Model.worth(self) -> Int {
+  var total = 100 * @arrived
+  for spot, size in @herds {
+    earliest_arrival = @nights + 6 - spot.y
+    total += size * if earliest_arrival <= 15 { worth_by_row[spot.y] } else { 10 }
+  }
+
+  total
+}
+
+// Whether the storm can keep the season's worth down to `limit`, whatever the rain does.
+pub fn Model.can_hold(self, nights: Int, limit: Int) -> Bool {
+  if nights == 0 or @is_over() { return @worth() <= limit }
+  rains = @rain.rain_moves()
+  @storm.moves().any(storm => rains.all(rain => @after(storm, rain).can_hold(nights - 1, limit)))
+}

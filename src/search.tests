@@ -1,4 +1,5 @@
 import ./helpers { at, herds_of, season_after }
+import ./model { Model }
 import ./plains
 
 // Tries every line, with no pruning and no ordering.
@@ -25,6 +26,22 @@ test "pruning changes nothing three nights ahead" {
   line = best_line(season, 3)
   expect line.hope == plain_minimax(season, 3)
   for at, night in line.nights { expect plain_minimax(night, 2 - at) == line.hope }
+}
+
+// The model has its own moves, nights and measure, and looks as far ahead as the game does.
+fn is_best_by_model(season: Season) -> Bool {
+  found = best_line(season, 4).hope
+  Model(season).can_hold(4, found) and not Model(season).can_hold(4, found - 1)
+}
+
+test "four nights ahead, the model agrees on every opening" {
+  set_time_limit(120s)
+  expect is_best_by_model(each(plains.Region.all).opening())
+}
+
+test "four nights ahead, the model agrees as time runs out" {
+  set_time_limit(120s)
+  expect is_best_by_model(season_after(List.filled(each(8, 11, 13), (u8(1), u8(7)))))
 }
 
 test "the storm keeps a herd from the river" {
