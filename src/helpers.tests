@@ -1,5 +1,6 @@
 import ./board { Square, squares }
-import ./clouds
+import ./clouds { Storm }
+import ./grass { Ground }
 import ./herds { Herds, Thousands }
 import ./plains
 import ./season { Season }
@@ -21,6 +22,20 @@ pub fn season_after(choices: [(u8, u8)]) -> Season {
     storms = season.storm.moves()
     rains = clouds.rain_moves(season.rain)
     season = season.after(storms[storm_choice % storms.size], rains[rain_choice % rains.size])
+  }
+
+  season
+}
+
+// Lets nights pass while the two clouds go round the south-west corner together, so that every herd
+// stands torn where it began.
+pub fn torn_for(nights: Int, sizes: [(Str, Thousands)], ground: Ground) -> Season {
+  first_storm = Storm { square: at("a1"), heading: :south }
+  var season = Season.new(herds_of(sizes), [ground; squares], at("a1"), first_storm)
+  for night in 0..nights {
+    square = at(["c1", "c3", "a3", "a1"][night % 4])
+    storm = season.storm.moves().first_where(next => next.square == square) else panic("no move")
+    season = season.after(storm, square)
   }
 
   season

@@ -34,7 +34,13 @@ pub fn Season.living(self) -> Int {
 }
 
 pub fn Season.nights_left(self) -> Int { season_nights - @nights_passed }
-pub fn Season.is_over(self) -> Bool { @nights_left() == 0 or @arrived + @lost == million }
+
+pub fn Season.is_over(self) -> Bool {
+  claim result == (@nights_passed == 15 or @living() == 0)
+
+  @nights_left() == 0 or @arrived + @lost == million
+}
+
 pub fn Season.is_won(self) -> Bool { @arrived >= goal }
 pub fn Season.has_half_left(self) -> Bool { @arrived + @living() >= goal }
 

@@ -22,24 +22,46 @@ pub fn foretell(prophecy: Prophecy) -> Text {
   nights = prophecy.nights.size
   when = if nights == 1 { "Tonight" } else { "In {in_words(nights)} nights" }
   sentence = "{when}, {thousands_in_words(prophecy.fallen())} of these lie down."
-  if aside(prophecy) is some(more) { "{sentence} {more}" } else { sentence }
+  aside = choose_aside(prophecy) else return sentence
+  "{sentence} {aside_words(aside, thousands_in_words(prophecy.drinking()))}"
 }
 
-// Adds the most telling other thing that happens on the line, if there is one.
-fn aside(prophecy: Prophecy) -> Text? {
+// What the storm may add to a prophecy, from the most telling to the least.
+type Aside = half_arrives | some_drink | looks_again | time_runs_out | half_is_lost
+
+table aside_words(aside: Aside, drinking: Str) -> Text {
+  :half_arrives  | _ => "And {drinking} drink, and that's your half. I looked for another way."
+  :some_drink    | _ => "I can spare you the {drinking} who drink."
+  :looks_again   | _ => "I will look again."
+  :time_runs_out | _ => "The rest never see the river."
+  :half_is_lost  | _ => "After that, you no longer have half."
+}
+
+// What has to happen on the line for those words to be true.
+spec fn is_true(aside: Aside, prophecy: Prophecy) -> Bool {
+  (start, end) = (prophecy.start, prophecy.nights[prophecy.nights.size - 1])
+  match aside {
+    :half_arrives => start.arrived < 500 <= end.arrived
+    :some_drink => start.arrived < end.arrived
+    :looks_again => end.lost == start.lost and not prophecy.nights[0].is_over()
+    :time_runs_out => end.nights_passed == 15 and end.arrived == start.arrived
+    :half_is_lost => start.lost <= 500 < end.lost
+  }
+}
+
+// Picks the most telling other thing that happens on the line, if there is one.
+fn choose_aside(prophecy: Prophecy) -> Aside? {
+  claim if result is some(aside) { is_true(aside, prophecy) }
+  claim every aside: Aside {
+    if is_true(aside, prophecy) { result is some(chosen) and Int(chosen) <= Int(aside) }
+  }
+
   (start, end) = (prophecy.start, prophecy.end())
-  drinking = thousands_in_words(prophecy.drinking())
-  if end.is_won() and not start.is_won() {
-    return "And {drinking} drink, and that's your half. I looked for another way."
-  }
-
-  if prophecy.drinking() > 0 { return "I can spare you the {drinking} who drink." }
-  if prophecy.fallen() == 0 { return "I will look again." }
-  if end.nights_left() == 0 { return "The rest never see the river." }
-  if start.has_half_left() and not end.has_half_left() {
-    return "After that, you no longer have half."
-  }
-
+  if end.is_won() and not start.is_won() { return :half_arrives }
+  if prophecy.drinking() > 0 { return :some_drink }
+  if prophecy.fallen() == 0 and start.nights_left() > 1 { return :looks_again }
+  if end.nights_left() == 0 { return :time_runs_out }
+  if start.has_half_left() and not end.has_half_left() { return :half_is_lost }
   none
 }
 

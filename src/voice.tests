@@ -1,6 +1,6 @@
 import ./board { squares }
 import ./clouds { Storm }
-import ./helpers { at, herds_of, season_after }
+import ./helpers { at, herds_of, season_after, torn_for }
 import ./herds { Thousands }
 import ./grass { Ground }
 import ./season { Season }
@@ -20,6 +20,45 @@ test "the storm admits what it can't prevent" {
   expect said_of([("i6", 1000)], :bare, rain: "i7")
     == "Tonight, none of these lie down. And one million drink, and that's your half."
       + " I looked for another way."
+}
+
+fn said_on(night: Int, sizes: [(Str, Thousands)], ground: Ground) -> Text {
+  foretell(Prophecy(torn_for(night - 1, sizes, ground)))
+}
+
+test "the storm says that it will look again only if it will have another night" {
+  expect said_on(1, [("i1", 1000)], :grass)
+    == "In four nights, none of these lie down. I will look again."
+  expect said_on(14, [("i1", 1000)], :grass)
+    == "In two nights, none of these lie down. I will look again."
+  expect said_on(15, [("i1", 1000)], :grass)
+    == "Tonight, none of these lie down. The rest never see the river."
+}
+
+test "those who drink are only called your half if they make half" {
+  expect said_on(1, [("a6", 499), ("i1", 501)], :grass)
+    == "In four nights, ninety-six thousand of these lie down."
+      + " I can spare you the four hundred and ninety-nine thousand who drink."
+  expect said_on(1, [("a6", 500), ("i1", 500)], :grass)
+    == "In four nights, ninety-five thousand of these lie down."
+      + " And five hundred thousand drink, and that's your half. I looked for another way."
+}
+
+test "the storm foretells the loss of half only on a line that loses it" {
+  // A starving million is 531,000 after six nights, and 477,000 after seven. The rain can have
+  // grass ready for a line's last night, so on night 4 it can still keep half.
+  night = each(4, 5, 7, 8)
+  said = said_on(night, [("i1", 1000)], :bare)
+  expect said.ends_with(
+    if night is 5 | 7 { "down. After that, you no longer have half." } else { "lie down." }
+  )
+}
+
+test "the storm gives up the rest only on a line that ends the season" {
+  expect said_on(11, [("i1", 1000)], :bare)
+    == "In four nights, ninety-five thousand of these lie down."
+  expect said_on(12, [("i1", 1000)], :bare)
+    == "In four nights, eighty-six thousand of these lie down. The rest never see the river."
 }
 
 test "what's spoken is what happens when the line is played out" (choices: List<(u8, u8)>) {
