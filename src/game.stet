@@ -17,9 +17,26 @@ pub type Game {
 }
   // What the storm says and does tonight was worked out from the plain as it really is.
   claim @season.is_over() or @latest.start == @season
+  // Each night so far has left one prophecy, made from the plain as it stood, whose storm then
+  // blew.
+  claim every at in 0..@earlier.size {
+    led_to(
+      @earlier[at],
+      if at + 1 < @earlier.size { @earlier[at + 1].start } else { @latest.start },
+    )
+  }
+  claim every at in 0..@earlier.size {
+    @earlier[at].start.nights_passed + (@earlier.size - at) == @latest.start.nights_passed
+  }
+  claim if @season.is_over() { led_to(@latest, @season) }
+
+spec fn led_to(prophecy: Prophecy, next: Season) -> Bool {
+  search.follows(prophecy.start, next) and next.storm == prophecy.nights[0].storm
+}
 
 pub fn Game.new(season: Season) -> Game {
   require not season.is_over()
+  claim result.season == season and result.earlier.is_empty()
 
   Game { season, latest: Prophecy(season) }
 }
@@ -46,6 +63,11 @@ pub fn Game.respond(edit self, command: Command) -> Text {
       and @season.storm == (old @latest).storm()
   } else {
     identical(self, old self)
+  }
+
+  // The prophecy that was spoken joins the earlier ones, and those never change.
+  claim if @season != old @season and not @season.is_over() {
+    @earlier == old @earlier + [old @latest]
   }
 
   match command {
@@ -95,6 +117,12 @@ fn Game.pass_night(edit self, rain: Square) -> Text {
 // The rain's moves on tonight's line are the best that the storm could find for it, so showing them
 // now would play the game for the player. They're shown a night later.
 fn Game.explain(self) -> Text {
+  claim before report.line_of_play(shown, shows_rain) {
+    if shows_rain { @earlier.last() == shown } else { shown == @latest }
+  }
+
+  claim report.line_of_play.calls.size == if @earlier.is_empty() { 1 } else { 2 }
+
   var passages: List<Text> = [
     "The line behind tonight's prophecy. Your own moves stay hidden until tomorrow,\n"
       + "and the storm will think again each night.\n{report.line_of_play(@latest, shows_rain: false)}",
@@ -109,7 +137,27 @@ fn Game.explain(self) -> Text {
   passages.join("\n\n")
 }
 
+// Finds the prophecy that the storm has to own up to now.
+fn Game.due(self) -> read Prophecy? {
+  proved require not @season.is_over()
+
+  // It's the one that was spoken four nights ago, unless that foresaw an earlier end to the game.
+  claim if @earlier.get(@earlier.size - 4) is some(spoken) and spoken.nights.size == 4 {
+    result == spoken
+  } else {
+    result is none
+  }
+
+  @earlier.first_where(prophecy => prophecy.is_due(@season))
+}
+
 fn Game.scene(self) -> Text {
+  proved require not @season.is_over()
+  claim before voice.foretell(spoken) { spoken == @latest }
+  claim before voice.reckon(prophecy, now) { @due() == prophecy and now == @season }
+  claim voice.foretell.calls.size == 1
+  claim voice.reckon.calls.size == if @due() is none { 0 } else { 1 }
+
   storm = @latest.storm()
   var lines: List<Text> = [
     picture.draw(@season, storm),
@@ -117,9 +165,7 @@ fn Game.scene(self) -> Text {
     "",
     "The dry storm blows {storm.heading.words} to {name(storm.square)}, and says quietly:",
   ]
-  if @earlier.first_where(old_one => old_one.is_due(@season)) is some(due) {
-    lines.push(voice.quoted(voice.reckon(due, @season)))
-  }
+  if @due() is some(due) { lines.push(voice.quoted(voice.reckon(due, @season))) }
 
   lines.push(voice.quoted(voice.foretell(@latest)))
   "{lines.join("\n")}\n\n{@prompt()}"
