@@ -20,15 +20,11 @@ pub type Game {
   // Each night so far has left one prophecy, made from the plain as it stood, whose storm then
   // blew.
   claim every at in 0..@earlier.size {
-    led_to(
-      @earlier[at],
-      if at + 1 < @earlier.size { @earlier[at + 1].start } else { @latest.start },
-    )
+    led_to(@earlier[at], if at + 1 < @earlier.size { @earlier[at + 1].start } else { @season })
   }
   claim every at in 0..@earlier.size {
-    @earlier[at].start.nights_passed + (@earlier.size - at) == @latest.start.nights_passed
+    @earlier[at].start.nights_passed + (@earlier.size - at) == @season.nights_passed
   }
-  claim if @season.is_over() { led_to(@latest, @season) }
 
 spec fn led_to(prophecy: Prophecy, next: Season) -> Bool {
   search.follows(prophecy.start, next) and next.storm == prophecy.nights[0].storm
@@ -66,9 +62,7 @@ pub fn Game.respond(edit self, command: Command) -> Text {
   }
 
   // The prophecy that was spoken joins the earlier ones, and those never change.
-  claim if @season != old @season and not @season.is_over() {
-    @earlier == old @earlier + [old @latest]
-  }
+  claim if @season != old @season { @earlier == old @earlier + [old @latest] }
 
   match command {
     :move(to) => @refusal(to) else @pass_night(to)
@@ -101,11 +95,12 @@ fn Game.pass_night(edit self, rain: Square) -> Text {
   before = @season
   after = before.after(@latest.storm(), rain)
   @season = after
-  if not after.is_over() { @earlier.push(replace(edit @latest, Prophecy(after))) }
+  @earlier.push(@latest)
+  if not after.is_over() { @latest = Prophecy(after) }
 
   var passages: List<Text> = ["You rain on {name(rain)}.\n{report.night(before, after)}"]
   if after.is_over() {
-    passages.push(ending(after))
+    passages.push(@ending())
   } else {
     if turning_point(before, after) is some(news) { passages.push(news) }
     passages.push(@scene())
@@ -139,8 +134,6 @@ fn Game.explain(self) -> Text {
 
 // Finds the prophecy that the storm has to own up to now.
 fn Game.due(self) -> read Prophecy? {
-  proved require not @season.is_over()
-
   // It's the one that was spoken four nights ago, unless that foresaw an earlier end to the game.
   claim if @earlier.get(@earlier.size - 4) is some(spoken) and spoken.nights.size == 4 {
     result == spoken
@@ -151,12 +144,16 @@ fn Game.due(self) -> read Prophecy? {
   @earlier.first_where(prophecy => prophecy.is_due(@season))
 }
 
-fn Game.scene(self) -> Text {
-  proved require not @season.is_over()
-  claim before voice.foretell(spoken) { spoken == @latest }
+fn Game.reckoning(self) -> Text? {
   claim before voice.reckon(prophecy, now) { @due() == prophecy and now == @season }
+  claim (result is none) == (@due() is none)
+
+  voice.quoted(voice.reckon(try @due(), @season))
+}
+
+fn Game.scene(self) -> Text {
+  claim before voice.foretell(spoken) { spoken == @latest }
   claim voice.foretell.calls.size == 1
-  claim voice.reckon.calls.size == if @due() is none { 0 } else { 1 }
 
   storm = @latest.storm()
   var lines: List<Text> = [
@@ -165,7 +162,7 @@ fn Game.scene(self) -> Text {
     "",
     "The dry storm blows {storm.heading.words} to {name(storm.square)}, and says quietly:",
   ]
-  if @due() is some(due) { lines.push(voice.quoted(voice.reckon(due, @season))) }
+  if @reckoning() is some(words) { lines.push(words) }
 
   lines.push(voice.quoted(voice.foretell(@latest)))
   "{lines.join("\n")}\n\n{@prompt()}"
@@ -187,13 +184,16 @@ fn turning_point(before: Season, after: Season) -> Str? {
   none
 }
 
-fn ending(season: Season) -> Text {
-  closing = if season.living() == 0 { "The plain is empty." } else { "The season is over." }
-  verdict = if season.is_won() {
-    "You win: {head_count(season.arrived)} stand in the river."
+fn Game.ending(self) -> Text {
+  closing = if @season.living() == 0 { "The plain is empty." } else { "The season is over." }
+  verdict = if @season.is_won() {
+    "You win: {head_count(@season.arrived)} stand in the river."
   } else {
-    "The dry storm wins: you are {head_count(goal - season.arrived)} short."
+    "The dry storm wins: you are {head_count(goal - @season.arrived)} short."
   }
 
-  "{closing}\n{picture.tally(season)}\n\n{voice.quoted(voice.farewell(season))}\n\n{verdict}"
+  var speeches = List<Text>()
+  if @reckoning() is some(words) { speeches.push(words) }
+  speeches.push(voice.quoted(voice.farewell(@season)))
+  "{closing}\n{picture.tally(@season)}\n\n{speeches.join("\n")}\n\n{verdict}"
 }

@@ -1,6 +1,6 @@
 import ./board { squares }
 import ./clouds { Storm }
-import ./helpers { at, herds_of }
+import ./helpers { at, herds_of, torn_for }
 import ./herds { Thousands }
 
 // The rain starts by the river on the east, and the storm far away in the south-west.
@@ -57,6 +57,19 @@ test "the storm owns up to a prophecy when it comes due" {
   unwrapped = game.hear("stay").words().list().join(" ")
   expect unwrapped.contains(
     "Four nights ago I said three hundred and forty-four thousand. Count them."
+  )
+}
+
+test "the storm owns up to the prophecy that comes due as the game ends" {
+  var game = Game(torn_for(11, [("i1", 1000)], :bare))
+  expect game.introduce().contains("In four nights, eighty-six thousand of these lie down.")
+  for _ in 0..3 { _ = game.hear("stay") }
+
+  // 311,000 were left, and 32 + 28 + 26 + 23 of them starve.
+  unwrapped = game.hear("stay").words().list().join(" ")
+  expect game.season.is_over()
+  expect unwrapped.contains(
+    `"Four nights ago I said eighty-six thousand. It was one hundred and nine thousand."`
   )
 }
 

@@ -71,8 +71,12 @@ pub fn reckon(prophecy: Prophecy, now: Season) -> Text {
   said = "{capitalized(in_words(prophecy.nights.size))} nights ago I said {thousands_in_words(prophecy.fallen())}."
   if fallen == prophecy.fallen() { return "{said} Count them." }
 
+  // The remarks look ahead, so they would be untrue once the game has ended.
+  corrected = "{said} It was {thousands_in_words(fallen)}."
+  if now.is_over() { return corrected }
+
   remarks = if fallen > prophecy.fallen() { on_more_fallen } else { on_fewer_fallen }
-  "{said} It was {thousands_in_words(fallen)}. {remarks[now.nights_passed % remarks.size]}"
+  "{corrected} {remarks[now.nights_passed % remarks.size]}"
 }
 
 fn capitalized(word: Str) -> Text { word[..1].upper_ascii() + word[1..] }

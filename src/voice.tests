@@ -82,3 +82,52 @@ test "a reckoning gives both the number that was foretold and the real one" {
   expect reckon(famine, plenty.end())
     == "Four nights ago I said three hundred and forty-four thousand. It was none. I am patient."
 }
+
+test "a reckoning's remark suits whether more fell or fewer, and the last night's has none" {
+  (passed, if_more, if_fewer) = each(
+    (4, " I had thought better of you.", " I am patient."),
+    (5, " I didn't ask for so many.", " The others are only late."),
+    (6, " They believed us both.", " The season isn't over."),
+    (7, " You needn't help me.", " I don't mind being wrong slowly."),
+    (11, "", ""),
+  )
+
+  // With grass on every side, these herds are fed while they keep moving, and starve while they're
+  // torn. The storm's best line falls between the two.
+  sizes: [(Str, Thousands); 2] = [("c2", 500), ("a5", 500)]
+  start = torn_for(passed, sizes, :grass)
+  prophecy = Prophecy(start)
+  said = "Four nights ago I said {thousands_in_words(prophecy.fallen())}."
+
+  starved = torn_for(passed + 4, sizes, :grass)
+  expect starved.lost > prophecy.end().lost
+  expect reckon(prophecy, starved)
+    == "{said} It was {thousands_in_words(start.living() - starved.living())}.{if_more}"
+
+  fed = fed_for(4, start) else panic("no grass in reach")
+  expect reckon(prophecy, fed) == "{said} It was none.{if_fewer}"
+  expect reckon(prophecy, prophecy.end()) == "{said} Count them."
+}
+
+// Looks for a way that both clouds together can let these nights pass with nobody starving.
+fn fed_for(nights: Int, season: Season) -> Season? {
+  if nights == 0 { return season }
+  for storm in season.storm.moves() {
+    for rain in clouds.rain_moves(season.rain) {
+      next = season.after(storm, rain)
+      if next.lost == season.lost and fed_for(nights - 1, next) is some(end) { return end }
+    }
+  }
+
+  none
+}
+
+test "the farewell says that some drank only if some did" {
+  (size, opening_words) =
+    each((0, "I only ever"), (1, "Some of them drank."), (500, "They will never know"))
+  storm = Storm { square: at("a1"), heading: :east }
+  start =
+    Season.new(herds_of([("i6", size), ("a2", 1000 - size)]), [:bare; squares], at("i7"), storm)
+  expect farewell(start.after(Storm { ..storm, square: at("c1") }, at("i7")))
+    .starts_with(opening_words)
+}
