@@ -152,6 +152,9 @@ fn Game.reckoning(self) -> Text? {
 }
 
 fn Game.scene(self) -> Text {
+  // The plain that's drawn is the one that `respond` plays the night on, with the same storm.
+  claim before picture.draw(drawn, blown) { drawn == @season and blown == @latest.storm() }
+  claim picture.draw.calls.size == 1
   claim before voice.foretell(spoken) { spoken == @latest }
   claim voice.foretell.calls.size == 1
 

@@ -1,5 +1,7 @@
-import ./helpers { at }
+import ./helpers { at, season_after }
+import ./model { Model, course }
 import ./plains
+import ./views { read_plain, view_of }
 
 const opening: [u8] = embed "../test/opening.txt"
 
@@ -12,4 +14,16 @@ test "two clouds on one square are both drawn, and so is a storm's next square u
   storm = Storm { square: at("e3"), heading: :north }
   expect sky(at("e3"), at("e3"), storm) == "(R)<D>"
   expect sky(at("e5"), at("e5"), storm) == "(RAIN)?"
+}
+
+test "any plain reads back as the season that was drawn" (choices: List<(u8, u8)>, storm: Storm) {
+  season = season_after(choices.first_items(season_nights - 1))
+  expect read_plain(draw(season, storm)) == view_of(Model(season), course(storm))
+}
+
+test "the storm and its next squares are drawn wherever it is" {
+  season = season_after([(0, 3), (1, 9)])
+  storm = Storm { square: each(0..board.squares), heading: each(clouds.Heading.all) }
+  expect season.land.has(:wet)
+  expect read_plain(draw(season, storm)) == view_of(Model(season), course(storm))
 }
