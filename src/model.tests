@@ -59,6 +59,12 @@ fn Place.toward(self, thunder: Place) -> Place {
   }
 }
 
+pub fn Place.led_by(self, storm: Place, rain: Place) -> Place {
+  if @steps_to(rain) < @steps_to(storm) { return @toward(rain) }
+  if @steps_to(storm) < @steps_to(rain) { return @toward(storm) }
+  self
+}
+
 pub fn Place.rain_moves(self) -> List<Place> { places.filter(to => @steps_to(to) <= 3) }
 
 pub fn Course.moves(self) -> List<Course> {
@@ -93,9 +99,7 @@ pub fn Model.play(edit self, storm: Course, rain: Place) {
 
   var moved = Map<Place, Int>()
   for from, size in @herds {
-    var to = from
-    if from.steps_to(rain) < from.steps_to(storm.place) { to = from.toward(rain) }
-    if from.steps_to(storm.place) < from.steps_to(rain) { to = from.toward(storm.place) }
+    to = from.led_by(storm.place, rain)
     if to.y == 6 { @arrived += size } else { moved.get_or_insert(to, 0) += size }
   }
 
