@@ -30,8 +30,13 @@
 - The game ends after night 15, or once the plain is empty. Herds still on it count as living, and
   not as arrived. It goes on after half is out of reach, and says so when fewer than half are left.
 - A prophecy counts all who lie down from tonight to the end of its line. It's shorter than four
-  nights only if the game ends on that line. The storm owns up to each four-night one when it's due.
+  nights only if the game ends on that line. The storm owns up to each four-night one when it's
+  due, even as the game ends, though it then gives the numbers with no remark.
+- A prophecy adds the first of these that holds on its line, if any: your half arrives, some drink,
+  nobody lies down and the storm has another night to look again, the season runs out, or half
+  is lost.
 - `why` hides the rain's moves on tonight's line, since they would play the game for you. It shows
   last night's line in full.
+- The `?` marks are drawn on night 15 too, though the storm won't move again.
 - Commands ignore case and extra spaces. An empty line shows the plain, and the end of input quits.
 - The exit code is 0 whoever wins, and 2 for a wrong option or input that can't be read.

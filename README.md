@@ -36,22 +36,38 @@ So a herd at your heels finds only mud. Water ahead of it, or where the storm is
 ## What's proved
 - The living, the arrived and the lost always total one million.
 - Every herd takes one step toward the nearer thunder, or stands still if it's torn or right under
-  that cloud. Swapping the two storms changes no herd's step.
+  that cloud. Nearer means by the shortest walk, and the step closes the longer gap, or goes north
+  or south on a tie. Swapping the two storms changes no herd's step.
 - After a night, each square holds just those who walked to it, less a tenth if it had no grass.
   Just those who walked into the river have arrived.
 - Only the rain wets ground. Grass rises just on wet ground that the rain has left, and stands until
   a herd eats it.
+- The storm has just the moves given above, and always has one. It's cornered only on the four
+  squares at a corner, while blowing diagonally into it. No night is played with an illegal move.
 - Every prophecy holds the line that the search returned for the plain as it stands. That line
   follows the rules night by night, for four nights or to the end of the game, and the storm plays
-  its first move.
+  its first move. Its counts of who lie down and who drink are that line's.
+- Every move on that line is a best one, out of all the legal moves, by the storm's measure in
+  src/minimax.stet. That measure counts heads, and how near the river they are at the line's end, so
+  it doesn't follow that the storm wins whenever it could.
+- What the storm chooses to add to a prophecy, such as that you'll no longer have half, is true of
+  its line. The words for each choice are only tested.
+- Each night that's played adds its prophecy to the earlier ones, which never change. `why` draws
+  only on tonight's and last night's, and a reckoning only on the one from four nights ago.
+- The game asks for a picture of the same plain and storm that the night is then played with.
+  Drawing it is only tested.
 - A move of up to three steps plays exactly one night. No other command changes the game.
 
+The proofs are about calls that return. A night and a search are also proved not to panic, short of
+running out of stack or memory.
+
 ## What's only tested
-- How steps are counted, which way a herd goes when two steps are as good, and which moves the
-  storm has. The proofs take those as given. Whole seasons are also compared with a separate model.
-- That the search finds the best line by its own measure. It's compared with plain minimax, two and
-  three nights deep.
-- Reading commands, and all that's printed, including that a prophecy's words match its line.
+- Reading commands, and all that's printed. Three whole games, one on each plain, are followed from
+  their text alone and compared with a separate model of the rules: each night's plain and `?`
+  marks, each herd's step, the prophecy, the line that `why` shows, and the reckoning. Generated
+  plains are read back too, and every aside and remark of the storm's has an example.
+- That the model agrees with the rules on generated seasons, and with the four-night search in six
+  positions.
 - That each plain can be won, and that marching north ahead of the largest herd loses on all three.
 
 That a plain begins with exactly a million is checked when the game starts.
