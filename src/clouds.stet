@@ -36,7 +36,7 @@ pub data Storm { square: Square, heading: Heading }
 
 // Whether the turn from one heading to the other is more than a right angle.
 fn turns_back(from: Heading, to: Heading) -> Bool {
-  claim result == not is_within_right_angle(from, to) by { cases from }
+  claim result == not is_within_right_angle(from, to)
 
   from.dx * to.dx + from.dy * to.dy < 0
 }
@@ -119,13 +119,12 @@ proof fn only_a_corner_blocks(storm: Storm) {
 
   claim is_cornered(storm) or any next: Storm { is_onward(storm, next) }
 
+  // Anywhere else, it can go on along a row or a column.
   prove is_cornered(storm)
-      or can_turn(storm, :north)
-      or can_turn(storm, :east)
-      or can_turn(storm, :south)
-      or can_turn(storm, :west) by {
-    cases storm.heading
-  }
+    or can_turn(storm, :north)
+    or can_turn(storm, :east)
+    or can_turn(storm, :south)
+    or can_turn(storm, :west)
 }
 
 spec fn can_turn(storm: Storm, heading: Heading) -> Bool {

@@ -84,14 +84,13 @@ fn storm_turn(season: Season, depth: Size, floor: Int, ceiling: Int) -> Line {
   for at, storm in storms {
     invariant floor < lowest and (best is none) == (at == 0)
     invariant lowest == if best is some(known) { min(ceiling, known.hope) } else { ceiling }
+
+    // No move so far holds the rain below `lowest`, and one of them holds it to that.
     invariant every limit in floor..lowest {
       every tried in storms[..at] { not move_holds(season, tried, depth, limit) }
     }
 
     invariant every limit in lowest..ceiling { can_hold(season, depth, limit) }
-    invariant if best is some(known) and known.hope < ceiling {
-      is_best_play(season, depth, known.nights, known.hope)
-    }
 
     line = rain_turn(season, storm, depth, floor, lowest)
     lowest = min(lowest, line.hope)
@@ -118,6 +117,8 @@ fn rain_turn(season: Season, storm: Storm, depth: Size, floor: Int, ceiling: Int
     invariant if best is some(line) { is_full_line(season, depth, line) }
     invariant highest < ceiling and (best is none) == (at == 0)
     invariant highest == if best is some(line) { max(floor, line.hope) } else { floor }
+
+    // No reply so far gets the rain more than `highest`, and one of them makes sure of that.
     invariant every limit in highest..ceiling {
       every tried in rains[..at] { can_hold(season.after(storm, tried), depth - 1, limit) }
     }

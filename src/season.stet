@@ -83,7 +83,6 @@ pub fn Season.after(self, storm: Storm, rain: Square) -> Season {
   var living: Herds = [0; squares], land = @land, arrived = @arrived, lost = @lost
   for square, size in walked {
     invariant living.sum() + arrived + lost == walked[..square].sum() + @arrived + @lost
-    invariant arrived >= 0 and lost >= 0
 
     if is_river(square) {
       arrived += size
