@@ -44,6 +44,21 @@ test "those who drink are only called your half if they make half" {
       + " And five hundred thousand drink, and that's your half. I looked for another way."
 }
 
+test "those who drink don't include any who have already arrived" {
+  (first, aside) = each(
+    (
+      100,
+      "And eight hundred and ten thousand drink, and that's your half. I looked for another way.",
+    ),
+    (600, "I can spare you the three hundred and sixty thousand who drink."),
+  )
+  storm = Storm { square: at("a1"), heading: :east }
+  sizes = herds_of([("i6", first), ("i5", 1000 - first)])
+  start = Season.new(sizes, [:bare; squares], at("i7"), storm)
+  morning = start.after(Storm { ..storm, square: at("c1") }, at("i7"))
+  expect foretell(Prophecy(morning)) == "Tonight, none of these lie down. {aside}"
+}
+
 test "the storm foretells the loss of half only on a line that loses it" {
   // A starving million is 531,000 after six nights, and 477,000 after seven. The rain can have
   // grass ready for a line's last night, so on night 4 it can still keep half.
