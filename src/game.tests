@@ -73,6 +73,13 @@ test "the storm owns up to the prophecy that comes due as the game ends" {
   )
 }
 
+test "the last night doesn't tell of a tomorrow" {
+  var game = Game(torn_for(14, [("i1", 1000)], :bare))
+  expect game.hear("board").lines().all(line => not (line.contains("|") and line.contains("?")))
+  expect game.hear("why").lines()[0]
+    == "The line behind tonight's prophecy. Your own move stays hidden."
+}
+
 test "exactly half wins, and the season goes on" {
   var game = game_of([("i6", 500), ("a2", 500)])
   expect game.hear("i7").contains("You have won.")
