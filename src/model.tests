@@ -92,6 +92,9 @@ fn Course.turning(self, turns: [Int]) -> List<Course> {
 
 pub fn Model.is_over(self) -> Bool { @nights == 15 or @herds.is_empty() }
 
+// Whether the season has another night after the one that's about to be played.
+pub fn Model.has_tomorrow(self) -> Bool { @nights + 1 < 15 }
+
 pub fn Model.play(edit self, storm: Course, rain: Place) {
   @storm = storm
   @rain = rain

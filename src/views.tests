@@ -26,6 +26,7 @@ pub fn tally_of(state: Model) -> Text {
 
 // The plain once the storm has blown to `storm`, and before the rain has moved.
 pub fn view_of(state: Model, storm: Course) -> View {
+  tomorrow: List<Course> = if state.has_tomorrow() { storm.moves() } else { [] }
   View {
     header: "Night {state.nights + 1} of 15     {tally_of(state)}",
     herds: state.herds,
@@ -33,7 +34,7 @@ pub fn view_of(state: Model, storm: Course) -> View {
     wet: Set.of(state.last_rain.keys()),
     rains: [state.rain],
     storms: [storm.place],
-    marks: Set.of(storm.moves().map(next => next.place)),
+    marks: Set.of(tomorrow.map(next => next.place)),
   }
 }
 

@@ -16,6 +16,10 @@ fn name(spot: Place) -> Text { "{Char("abcdefghi"[spot.x])}{spot.y + 1}" }
 
 fn unwrapped(text: Str) -> Text { text.words().list().join(" ") }
 
+fn speaks_of_another_night(text: Str) -> Bool {
+  ["tomorrow", "again", "each night"].any(words => unwrapped(text).contains(words))
+}
+
 fn thousands(figures: Str) -> Int {
   (figures.replace(",", "").to_int() else panic("not a number")) / 1000
 }
@@ -120,6 +124,10 @@ fn play_checked(region: Region, moves: Str) -> Text {
     expect page.contains("blows {model.compass[storm.bearing / 45]} to {name(storm.place)},")
     expect read_plain(page) == view_of(state, storm)
     expect page.ends_with(game.respond(:board))
+
+    // Nothing promises another night unless the season has one.
+    expect speaks_of_another_night(why[0]) == state.has_tomorrow()
+    expect state.has_tomorrow() or not speaks_of_another_night(page)
 
     square = moves.words().get(state.nights) else name(state.rain)
     next = state.after(storm, rain_move(state, square))
