@@ -37,6 +37,7 @@
   is lost.
 - `why` hides the rain's moves on tonight's line, since they would play the game for you. It shows
   last night's line in full.
-- The `?` marks are drawn on night 15 too, though the storm won't move again.
+- Night 15 has no `?` marks, since the storm won't move again, and its own line is never shown in
+  full.
 - Commands ignore case and extra spaces. An empty line shows the plain, and the end of input quits.
 - The exit code is 0 whoever wins, and 2 for a wrong option or input that can't be read.

@@ -118,10 +118,14 @@ fn Game.explain(self) -> Text {
 
   claim report.line_of_play.calls.size == if @earlier.is_empty() { 1 } else { 2 }
 
-  var passages: List<Text> = [
-    "The line behind tonight's prophecy. Your own moves stay hidden until tomorrow,\n"
-      + "and the storm will think again each night.\n{report.line_of_play(@latest, shows_rain: false)}",
-  ]
+  caveat = if @season.is_last_night() {
+    "Your own move stays hidden."
+  } else {
+    "Your own moves stay hidden until tomorrow,\nand the storm will think again each night."
+  }
+
+  tonight = report.line_of_play(@latest, shows_rain: false)
+  var passages: List<Text> = ["The line behind tonight's prophecy. {caveat}\n{tonight}"]
   if @earlier.last() is some(previous) {
     passages.push(
       "The line behind last night's:\n{report.line_of_play(previous, shows_rain: true)}"

@@ -21,7 +21,7 @@ pub fn draw(season: Season, storm: Storm) -> Text {
     "Night {season.nights_passed + 1} of {season_nights}     {tally(season)}",
   ]
   for y in reverse 0..rows {
-    lines.push(draw_row("", y, square => centered(sky(square, season.rain, storm), " ")))
+    lines.push(draw_row("", y, square => centered(sky(square, season, storm), " ")))
     lines.push(draw_row("{y + 1}", y, square => floor(square, season)))
   }
 
@@ -36,11 +36,11 @@ fn draw_row(label: Str, y: Int, cell: fn(Square) -> Text) -> Text {
   line
 }
 
-fn sky(square: Square, rain: Square, storm: Storm) -> Str {
-  may_be_next = storm.moves().any(next => next.square == square)
-  if square == rain and square == storm.square { return "(R)<D>" }
+fn sky(square: Square, season: Season, storm: Storm) -> Str {
+  may_be_next = not season.is_last_night() and storm.moves().any(next => next.square == square)
+  if square == season.rain and square == storm.square { return "(R)<D>" }
   if square == storm.square { return "<DRY>" }
-  if square == rain {
+  if square == season.rain {
     return if may_be_next { "(RAIN)?" } else { "(RAIN)" }
   }
 

@@ -11,9 +11,9 @@ test "the opening position" {
 }
 
 test "two clouds on one square are both drawn, and so is a storm's next square under the rain" {
-  storm = Storm { square: at("e3"), heading: :north }
-  expect sky(at("e3"), at("e3"), storm) == "(R)<D>"
-  expect sky(at("e5"), at("e5"), storm) == "(RAIN)?"
+  season = plains.Region.seronera.opening()  // The rain is over e4.
+  expect sky(at("e4"), season, Storm { square: at("e4"), heading: :north }) == "(R)<D>"
+  expect sky(at("e4"), season, Storm { square: at("e2"), heading: :north }) == "(RAIN)?"
 }
 
 test "any plain reads back as the season that was drawn" (choices: List<(u8, u8)>, storm: Storm) {

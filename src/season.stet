@@ -34,6 +34,7 @@ pub fn Season.living(self) -> Int {
 }
 
 pub fn Season.nights_left(self) -> Int { season_nights - @nights_passed }
+pub fn Season.is_last_night(self) -> Bool { @nights_left() == 1 }
 
 pub fn Season.is_over(self) -> Bool {
   claim result == (@nights_passed == 15 or @living() == 0)

@@ -59,7 +59,7 @@ fn choose_aside(prophecy: Prophecy) -> Aside? {
   (start, end) = (prophecy.start, prophecy.end())
   if end.is_won() and not start.is_won() { return :half_arrives }
   if prophecy.drinking() > 0 { return :some_drink }
-  if prophecy.fallen() == 0 and start.nights_left() > 1 { return :looks_again }
+  if prophecy.fallen() == 0 and not start.is_last_night() { return :looks_again }
   if end.nights_left() == 0 { return :time_runs_out }
   if start.has_half_left() and not end.has_half_left() { return :half_is_lost }
   none
