@@ -27,15 +27,20 @@ pub fn season_after(choices: [(u8, u8)]) -> Season {
   season
 }
 
+// Plays one night, with the squares that the two clouds move to.
+pub fn night_after(season: Season, storm: Str, rain: Str) -> Season {
+  blown = season.storm.moves().first_where(next => next.square == at(storm)) else panic("no move")
+  season.after(blown, at(rain))
+}
+
 // Lets nights pass while the two clouds go round the south-west corner together, so that every herd
 // stands torn where it began.
 pub fn torn_for(nights: Int, sizes: [(Str, Thousands)], ground: Ground) -> Season {
   first_storm = Storm { square: at("a1"), heading: :south }
   var season = Season.new(herds_of(sizes), [ground; squares], at("a1"), first_storm)
   for night in 0..nights {
-    square = at(["c1", "c3", "a3", "a1"][night % 4])
-    storm = season.storm.moves().first_where(next => next.square == square) else panic("no move")
-    season = season.after(storm, square)
+    square = ["c1", "c3", "a3", "a1"][night % 4]
+    season = night_after(season, square, square)
   }
 
   season

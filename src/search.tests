@@ -1,4 +1,4 @@
-import ./helpers { at, herds_of, season_after }
+import ./helpers { at, herds_of, night_after, season_after }
 import ./model { Model }
 import ./plains
 
@@ -49,4 +49,15 @@ test "the storm keeps a herd from the river" {
   season = Season.new(herds_of([("e6", 1000)]), [:bare; board.squares], at("e6"), storm)
   [night] = best_line(season, 1).nights else panic("a line of one night")
   expect night.storm.square == at("e5") and night.arrived == 0
+}
+
+test "the storm takes a sure win, though another move would leave less hope" {
+  storms = "e3 e1 c1 c3 e5 g3 i1 g3 g5 i7".words().list()
+  var season = plains.Region.grumeti.opening()
+  for night, rain in "d4 f4 f1 f3 e4 g5 h5 g7 g4 g5".words().list() {
+    season = night_after(season, storms[night], rain)
+  }
+
+  // From g5 it can starve more than half in four nights, whatever the rain does. From g7 it can't.
+  expect best_line(season, 4).nights[0].storm.square == at("g5")
 }
