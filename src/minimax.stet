@@ -43,3 +43,32 @@ pub spec fn is_best_play(start: Season, depth: Int, nights: [Season], value: Int
     and not can_hold(first, depth - 1, value - 1)
     and is_best_play(first, depth - 1, nights[1..], value)
 }
+
+// Half could still arrive, if every herd walked straight to the river and nobody starved.
+pub spec fn is_half_in_reach(season: Season) -> Bool {
+  season.arrived + range_list(0, squares).sum(square => in_reach(season, square)) >= 500
+}
+
+pub spec fn in_reach(season: Season, square: Int) -> Int {
+  size = season.herds.get(square) else return 0
+  if season.nights_passed + (6 - square / 9) > 15 { 0 } else { size }
+}
+
+// Whatever the rain does, the storm can put half out of reach within `depth` nights. This is stated
+// without the storm's measure, so that it doesn't share that measure's mistakes.
+pub spec fn can_win(season: Season, depth: Int) -> Bool {
+  decreases (depth, 1)
+
+  if depth <= 0 or season.is_over() { return not is_half_in_reach(season) }
+  any storm: Storm { move_wins(season, storm, depth) }
+}
+
+// It can do so by blowing to `storm` tonight.
+pub spec fn move_wins(season: Season, storm: Storm, depth: Int) -> Bool {
+  decreases (depth, 0)
+
+  if depth <= 0 or season.is_over() or not may_blow(season.storm, storm) { return false }
+  every rain: Square {
+    if distance(season.rain, rain) <= 3 { can_win(season.after(storm, rain), depth - 1) }
+  }
+}

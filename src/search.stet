@@ -1,7 +1,7 @@
 // The dry storm's mind: a minimax search with alpha-beta pruning.
 import ./board { Square, distance }
 import ./clouds { Storm }
-import ./minimax { can_hold, is_best_play, move_holds }
+import ./minimax { can_hold, can_win, is_best_play, move_holds, move_wins }
 import ./season { Season }
 
 // A line of play that the search went down: the season after each of its nights, and how hopeful
@@ -65,6 +65,11 @@ pub fn best_line(season: Season, depth: Size) -> Line {
   // The storm can hold the rain to this line's hope, and to no less.
   claim can_hold(season, depth, result.hope) and not can_hold(season, depth, result.hope - 1)
   claim is_best_play(season, depth, result.nights, result.hope)
+
+  // It never passes up a sure win that's within its sight.
+  claim if can_win(season, depth) and result.nights.first() is some(first) {
+    move_wins(season, first.storm, depth)
+  }
 
   storm_turn(season, depth, Int.min_value(), Int.max_value())
 }
