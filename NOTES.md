@@ -21,6 +21,7 @@
    are what happens on that line.
 6. Neither cloud makes a move that the rules forbid, and a mistyped line never costs a night.
 7. The game can be won, but not by just marching north.
+8. The storm never passes up a sure win that's within its four nights.
 
 ## Other rules that a player would notice
 - Nothing is random: the same moves on the same plain always get the same answers.

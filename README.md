@@ -48,8 +48,11 @@ So a herd at your heels finds only mud. Water ahead of it, or where the storm is
   follows the rules night by night, for four nights or to the end of the game, and the storm plays
   its first move. Its counts of who lie down and who drink are that line's.
 - Every move on that line is a best one, out of all the legal moves, by the storm's measure in
-  src/minimax.stet. That measure counts heads, and how near the river they are at the line's end, so
-  it doesn't follow that the storm wins whenever it could.
+  src/minimax.stet. That measure asks first whether half can still arrive, and then counts heads and
+  how near the river they are.
+- If the storm has a move that puts half out of reach within four nights, whatever you do, it plays
+  such a move. Half is out of reach when too few are alive and near enough to walk to the river in
+  time. That it then stays out of reach is only tested. The storm can miss a win that takes longer.
 - What the storm chooses to add to a prophecy, such as that you'll no longer have half, is true of
   its line. The words for each choice are only tested.
 - Each night that's played adds its prophecy to the earlier ones, which never change. `why` draws

@@ -4,9 +4,14 @@ import ./board { Square, distance, squares }
 import ./clouds { Storm, may_blow }
 import ./season { Season }
 
+// Having half in reach is worth as much as the whole million, so no count of heads makes up for it.
+pub spec fn worth(season: Season) -> Int {
+  heads_worth(season) + if is_half_in_reach(season) { 100_000 } else { 0 }
+}
+
 // Each thousand that has arrived is worth 100. One on the plain is worth 8 less for each row that
 // it has to go, or only 10 if there are too few nights left for that.
-pub spec fn worth(season: Season) -> Int {
+pub spec fn heads_worth(season: Season) -> Int {
   100 * season.arrived + range_list(0, squares).sum(square => herd_worth(season, square))
 }
 

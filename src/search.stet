@@ -2,34 +2,84 @@
 import ./board { Square, distance }
 import ./clouds { Storm }
 import ./minimax { can_hold, can_win, is_best_play, move_holds, move_wins }
-import ./season { Season }
+import ./season { Season, goal }
 
 // A line of play that the search went down: the season after each of its nights, and how hopeful
 // the last of them is for the rain.
 pub data Line { nights: List<Season>, hope: Int }
 
-// The storm wants this low, and expects the rain to want it high. A herd counts for more the
-// closer it is to the river, and for little once it's too far away to arrive in time.
+// What it's worth to the rain that half can still arrive. No count of heads comes to more.
+const stake = 100_000
+
+// The storm wants this low, and expects the rain to want it high. What matters most is whether half
+// can still arrive. After that, a herd counts for more the closer it is to the river, and for
+// little once it's too far away to arrive in time.
 pub fn hope(season: Season) -> Int {
   claim result == minimax.worth(season)
 
   // The storm never counts the dead as hope, nor the living as nothing.
-  claim 10 * (1000 - season.lost) <= result <= 100 * (1000 - season.lost)
+  claim 10 * (1000 - season.lost) <= minimax.heads_worth(season) <= 100 * (1000 - season.lost)
 
-  var total = 100 * season.arrived
+  // Any season that the rain has lost is less hopeful than any that it hasn't.
+  claim (result > stake) == minimax.is_half_in_reach(season)
+
+  var total = 100 * season.arrived, in_reach: Int = season.arrived
   for square, size in season.herds {
     invariant total
       == 100 * season.arrived + range_list(0, square).sum(done => minimax.herd_worth(season, done))
     invariant 10 * season.herds[..square].sum()
       <= total - 100 * season.arrived
       <= 100 * season.herds[..square].sum()
+    invariant in_reach
+      == season.arrived + range_list(0, square).sum(done => minimax.in_reach(season, done))
+    invariant in_reach <= total
 
     if size == 0 { continue }
     to_go = board.rows_to_river(square)
-    total += size * if to_go <= season.nights_left() { 100 - 8 * to_go } else { 10 }
+    if to_go <= season.nights_left() {
+      total += size * (100 - 8 * to_go)
+      in_reach += size
+    } else {
+      total += size * 10
+    }
   }
 
-  total
+  if in_reach >= goal { total + stake } else { total }
+}
+
+// A sure win holds the rain to the stake.
+proof fn winning_is_holding(season: Season, depth: Int, limit: Int) {
+  require limit >= stake
+  decreases depth
+  claim if can_win(season, depth) { can_hold(season, depth, limit) }
+
+  prove (hope(season) > stake) == minimax.is_half_in_reach(season)
+
+  if depth <= 0 { return }
+  prove every next: Season {
+    if can_win(next, depth - 1) { can_hold(next, depth - 1, limit) }
+  } by {
+    winning_is_holding(next, depth - 1, limit)
+  }
+}
+
+// Only a sure win does.
+proof fn holding_is_winning(season: Season, depth: Int, limit: Int) {
+  require limit <= stake
+  decreases depth
+  claim if can_hold(season, depth, limit) { can_win(season, depth) }
+  claim every storm: Storm {
+    if move_holds(season, storm, depth, limit) { move_wins(season, storm, depth) }
+  }
+
+  prove (hope(season) > stake) == minimax.is_half_in_reach(season)
+
+  if depth <= 0 { return }
+  prove every next: Season {
+    if can_hold(next, depth - 1, limit) { can_win(next, depth - 1) }
+  } by {
+    holding_is_winning(next, depth - 1, limit)
+  }
 }
 
 // One night, with a legal move by each cloud, leads from `before` to `after`.
@@ -71,7 +121,10 @@ pub fn best_line(season: Season, depth: Size) -> Line {
     move_wins(season, first.storm, depth)
   }
 
-  storm_turn(season, depth, Int.min_value(), Int.max_value())
+  line = storm_turn(season, depth, Int.min_value(), Int.max_value())
+  proof winning_is_holding(season, depth, max(stake, line.hope - 1))
+  proof holding_is_winning(season, depth, min(stake, line.hope))
+  line
 }
 
 // Earlier in the search, the rain could make sure of `floor` and the storm of `ceiling`. So a turn
