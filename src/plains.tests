@@ -1,3 +1,4 @@
+import ./helpers { at }
 import ./prophecy { Prophecy }
 
 test "every plain begins with a million on land" {
@@ -17,6 +18,17 @@ test "marching north ahead of the largest herd loses" {
     rain =
       clouds.rain_moves(season.rain).min_by(to => board.distance(to, target)) else panic("no move")
     season = season.after(Prophecy(season).storm(), rain)
+  }
+
+  expect not season.is_won()
+}
+
+test "marching north from behind the herds, and waiting at the river, loses" {
+  set_time_limit(120s)
+  var season = Region.ndutu.opening()
+  while not season.is_over() and season.has_half_left() {
+    rain = ["d2", "d4", "d6"].get(season.nights_passed) else "d7"
+    season = season.after(Prophecy(season).storm(), at(rain))
   }
 
   expect not season.is_won()
