@@ -20,7 +20,8 @@
 5. Each prophecy comes from a line of legal play that the storm really searched, and its numbers
    are what happens on that line.
 6. Neither cloud makes a move that the rules forbid, and a mistyped line never costs a night.
-7. The game can be won, but not by just marching north.
+7. The game can be won, but not by just marching north: any first move, then due north every night,
+   and then waiting over the river.
 8. The storm never passes up a sure win that's within its four nights.
 
 ## Other rules that a player would notice

@@ -72,5 +72,7 @@ running out of stack or memory.
 - That the model agrees with the rules on generated seasons, and with the four-night search in six
   positions.
 - That each plain can be won, and that marching north ahead of the largest herd loses on all three.
+- That no march wins, whatever its first move and its pace due north. This takes over a minute, so
+  it's in slow/marches.stet, which is run by hand.
 
 That a plain begins with exactly a million is checked when the game starts.

@@ -10,7 +10,7 @@ const ndutu_map = """
   .    .    .    .    .    .    .    .    .
   .    .    #    .    .    .    #    .    S
   .    #    .    .    R    #    .    #    .
-  #    180  .    #    .    #    .    170  .
+  #    180  .    .    .    #    .    170  .
   .    #    150  #    220  .    #    .    #
   .    .    #    140  #    .    140  #    .
   """
