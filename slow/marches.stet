@@ -25,15 +25,17 @@ fn winning_marches(season: Season, route: Str) -> List<Text> {
     .flat_map(to => winning_marches(season.after(storm, to), "{route} {board.name(to)}"))
 }
 
+fn winning_marches_from(opening: Season, first: Square) -> List<Text> {
+  require not opening.is_over() and clouds.rain_can_reach(opening.rain, first)
+
+  winning_marches(opening.after(Prophecy(opening).storm(), first), board.name(first))
+}
+
 fn main() -> u8 {
   var wins = 0
   for region in Region.all {
     opening = region.opening()
-    storm = Prophecy(opening).storm()
-    found = cores.map(clouds.rain_moves(opening.rain), first => {
-      winning_marches(opening.after(storm, first), board.name(first))
-    })
-
+    found = cores.map(clouds.rain_moves(opening.rain), to => winning_marches_from(opening, to))
     for route in found.join([]) {
       Console.print("{region.name} is won by {route}")
       wins += 1
