@@ -10,7 +10,12 @@ pub type Square = Int where 0 <= it < squares
 pub fn column(square: Square) -> Int { square % columns }
 pub fn row(square: Square) -> Int { square / columns }
 pub fn rows_to_river(square: Square) -> Int { rows - 1 - row(square) }
-pub fn is_river(square: Square) -> Bool { rows_to_river(square) == 0 }
+
+pub fn is_river(square: Square) -> Bool {
+  claim result == (square >= 54)  // a7 to i7
+
+  rows_to_river(square) == 0
+}
 
 // Returns none if the place is off the board.
 pub fn square_at(x: Int, y: Int) -> Square? {
