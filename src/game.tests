@@ -95,10 +95,11 @@ test "a thousand short of half loses" {
   expect last.ends_with("The dry storm wins: you are 1,000 short.")
 }
 
-test "the player is told when fewer than half are left" {
+test "the player is told once when fewer than half are left" {
   var game = game_of([("i6", 1000)])
   for _ in 0..6 { expect not game.hear("stay").contains("You can't win now") }
   expect game.hear("stay").contains("You can't win now")
+  expect not game.hear("stay").contains("You can't win now")
 }
 
 test "the game ends when the plain is empty" {

@@ -1,5 +1,5 @@
 import ./clouds { Storm }
-import ./helpers { at, herds_of }
+import ./helpers { at, herds_of, night_after, torn_for }
 import ./season { Land }
 
 test "every herd's step and fate is told" {
@@ -15,5 +15,13 @@ test "every herd's step and fate is told" {
       b3 > c3   100,000 follow the storm
       c3        120,000 wait under the storm    as one herd, 22,000 lie down
       a2 > b2   130,000 follow the storm        they graze
+    """
+}
+
+test "the smallest loss is told, even when it's the whole herd" {
+  before = torn_for(0, [("i2", 1), ("i1", 999)], :bare)
+  expect night(before, night_after(before, "c1", "c1")) == """
+      i2          1,000 stand torn              1,000 lie down
+      i1        999,000 stand torn              100,000 lie down
     """
 }
