@@ -20,8 +20,8 @@ A step is one square north, south, east or west. Each night:
    meet become one.
 4. A herd on grass eats it bare. On any other ground it loses a tenth, rounded up to a thousand. A
    herd that steps into the river has arrived.
-5. You wet your square and the four beside it. Water a square on night 1 and be gone on night 2,
-   and it has grass from night 3 on.
+5. You wet your square and the four beside it, except where grass stands. Wet a square on night 1
+   and be gone on night 2, and it has grass from night 3 on.
 
 So a herd at your heels finds only mud. Water ahead of it, or where the storm is about to lead it.
 

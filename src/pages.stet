@@ -22,9 +22,9 @@ pub const help = """
      both thunders are as near, it stands still. Herds that meet become one.
   4. A herd on grass eats it bare. A herd on any other ground loses a tenth,
      rounded up to a thousand. A herd in the river has arrived, and is safe.
-  5. You wet your square and the four beside it. Wet ground that you have left
-     turns to grass: water it on night 1, be gone on night 2, and it feeds a
-     herd from night 3 on.
+  5. You wet your square and the four beside it, except where grass stands. Wet
+     ground that you have left turns to grass: water it on night 1, be gone on
+     night 2, and it feeds a herd from night 3 on.
 
   A herd at your heels finds only mud. Water ahead of it, or where the storm is
   about to lead it.

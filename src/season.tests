@@ -25,6 +25,17 @@ test "grass rises two turns after the rain passes" {
   expect season.land.count(ground => ground == :grass) == 5
 }
 
+test "rain on standing grass isn't stored for after it's eaten" {
+  var land: Land = [:bare; squares]
+  land[at("h4")] = :grass
+  storm = Storm { square: at("a1"), heading: :east }
+  var season = Season.new(herds_of([("h2", 1000)]), land, at("h4"), storm)
+  season.play("a3", "h4")
+  season.play("a5", "h6")  // The herd follows the rain onto h4, and eats it.
+  expect season.herds[at("h4")] == 900
+  expect season.land[at("h4")] == :bare and season.land[at("g4")] == :grass
+}
+
 test "no grass rises while the rain stays" {
   var season = bare_plain([("i1", 1000)], rain: "b5")
   for storm in ["c1", "e1", "g1"] { season.play(storm, "b5") }
