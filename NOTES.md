@@ -13,6 +13,12 @@
   both sides. You may play otherwise, and the storm searches again every night.
 - **Does the game stop at half a million?** No. You've won by then, but the season goes on, so that
   you can bring in more.
+- **How hard should the storm play?** It takes any sure win within four nights, and otherwise
+  leaves you the least hope. It doesn't play just to put your half off, so it may say "I looked for
+  another way" when another move would delay that past the fourth night, as on grumeti after
+  `c3 e2 c3 d3 d5`. The alternative is to count any delay as a gain, however many heads it costs.
+- **Is a march with a pause still just marching?** No, since it has to be timed. On grumeti,
+  `d1 d3 d3 d4 d5 d6 d7` and then waiting wins, with 508,000. Ruling that out needs a new map.
 
 ## Rules that must always hold
 1. The living, the arrived and the lost always total one million.
@@ -45,5 +51,7 @@
   last night's line in full.
 - Night 15 has no `?` marks, since the storm won't move again, and its own line is never shown in
   full.
-- Commands ignore case and extra spaces. An empty line shows the plain, and the end of input quits.
-- The exit code is 0 whoever wins, and 2 for a wrong option or input that can't be read.
+- Commands ignore case and extra spaces. An empty line shows the plain, `?` is `help`, and the end
+  of input quits.
+- The exit code is 0 whoever wins, 2 for a wrong option or input that can't be read, 101 if output
+  can't be written, and 141 if its pipe closes.

@@ -61,14 +61,15 @@ So a herd at your heels finds only mud. Water ahead of it, or where the storm is
   Drawing it is only tested.
 - A move of up to three steps plays exactly one night. No other command changes the game.
 
-The proofs are about calls that return. A night and a search are also proved not to panic, short of
-running out of stack or memory.
+The proofs are about calls that return. Working out a night and a search are also proved not to
+panic, short of running out of stack or memory. Printing them isn't.
 
 ## What's only tested
-- Reading commands, and all that's printed. Three whole games, one on each plain, are followed from
-  their text alone and compared with a separate model of the rules: each night's plain and `?`
-  marks, each herd's step, the prophecy, the line that `why` shows, and the reckoning. Generated
-  plains are read back too, and every aside and remark of the storm's has an example.
+- Reading commands, and all that's printed, including who has won. Three whole games, one on each
+  plain, are followed from their text alone and compared with a separate model of the rules: each
+  night's plain and `?` marks, each herd's step, the prophecy, the line that `why` shows, and the
+  reckoning. Generated plains are read back too, and every aside and remark of the storm's has an
+  example.
 - That the model agrees with the rules on generated seasons, and with the four-night search in six
   positions.
 - That each plain can be won, and that marching north ahead of the largest herd loses on all three.
