@@ -30,6 +30,8 @@ pub fn hope(season: Season) -> Int {
     invariant 10 * season.herds[..square].sum()
       <= total - 100 * season.arrived
       <= 100 * season.herds[..square].sum()
+
+    // These have arrived, or are near enough to on the squares counted so far.
     invariant in_reach
       == season.arrived + range_list(0, square).sum(done => minimax.in_reach(season, done))
     invariant in_reach <= total
