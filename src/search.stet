@@ -216,7 +216,8 @@ fn likely_storms(season: Season, depth: Size) -> List<Storm> {
     if clouds.may_blow(season.storm, storm) { result.has(storm) }
   }
 
-  rated = season.storm.moves().map(storm => {
+  moves = season.storm.moves()
+  rated = moves.map(storm => {
     outlook = if depth > 1 {
       rain_turn(season, storm, 1, Int.min_value(), Int.max_value()).hope
     } else {
@@ -226,7 +227,12 @@ fn likely_storms(season: Season, depth: Size) -> List<Storm> {
     (storm, outlook)
   })
 
-  rated.sorted_by(((_, outlook)) => outlook).map(((storm, _)) => storm)
+  spec unsorted = rated
+  ranked = rated.sorted_by(((_, outlook)) => outlook)
+
+  // Sorting drops no move. Without this step, the proof needs a long search.
+  prove every at in 0..moves.size { unsorted[at].0 == moves[at] and ranked.has(unsorted[at]) }
+  ranked.map(((storm, _)) => storm)
 }
 
 // On a line's last night, rating the rain's moves would be all the work that it could save.
