@@ -6,8 +6,7 @@ import ./pages
 import ./picture { head_count }
 import ./prophecy { Prophecy }
 import ./report
-import ./search
-import ./season { Season, goal }
+import ./season { Season, follows, goal }
 import ./voice
 
 pub type Game {
@@ -27,7 +26,7 @@ pub type Game {
   }
 
 spec fn led_to(prophecy: Prophecy, next: Season) -> Bool {
-  search.follows(prophecy.start, next) and next.storm == prophecy.nights[0].storm
+  follows(prophecy.start, next) and next.storm == prophecy.nights[0].storm
 }
 
 pub fn Game.new(season: Season) -> Game {
@@ -54,9 +53,7 @@ pub fn Game.respond(edit self, command: Command) -> Text {
   }
 
   claim if rain is some(to) and board.distance(old @season.rain, to) <= 3 {
-    search.follows(old @season, @season)
-      and @season.rain == to
-      and @season.storm == (old @latest).storm()
+    follows(old @season, @season) and @season.rain == to and @season.storm == (old @latest).storm()
   } else {
     identical(self, old self)
   }

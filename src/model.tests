@@ -115,9 +115,7 @@ pub fn Model.play(edit self, storm: Course, rain: Place) {
   }
 
   for spot in places {
-    if spot.y < 6 and spot.steps_to(rain) <= 1 and not @grass.has(spot) {
-      @last_rain[spot] = @nights
-    }
+    if spot.y < 6 and spot.steps_to(rain) <= 1 { @last_rain[spot] = @nights }
   }
 
   tomorrow = @nights + 1

@@ -2,7 +2,7 @@
 import ./board { Square, distance }
 import ./clouds { Storm }
 import ./minimax { can_hold, can_win, is_best_play, move_holds, move_wins }
-import ./season { Season, goal }
+import ./season { Season, follows, goal }
 
 // A line of play that the search went down: the season after each of its nights, and how hopeful
 // the last of them is for the rain.
@@ -82,14 +82,6 @@ proof fn holding_is_winning(season: Season, depth: Int, limit: Int) {
   } by {
     holding_is_winning(next, depth - 1, limit)
   }
-}
-
-// One night, with a legal move by each cloud, leads from `before` to `after`.
-pub spec fn follows(before: Season, after: Season) -> Bool {
-  not before.is_over()
-    and clouds.may_blow(before.storm, after.storm)
-    and distance(before.rain, after.rain) <= 3
-    and after == before.after(after.storm, after.rain)
 }
 
 // These nights can really be played, one after another, from `start`.

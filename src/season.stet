@@ -98,3 +98,32 @@ pub fn Season.after(self, storm: Storm, rain: Square) -> Season {
 
   Season { herds: living, land, rain, storm, nights_passed: @nights_passed + 1, arrived, lost }
 }
+
+// One night, with a legal move by each cloud, leads from `before` to `after`.
+pub spec fn follows(before: Season, after: Season) -> Bool {
+  not before.is_over()
+    and clouds.may_blow(before.storm, after.storm)
+    and distance(before.rain, after.rain) <= 3
+    and after == before.after(after.storm, after.rain)
+}
+
+// Grass rises two turns after the rain passes, whatever stood there, and never anywhere else. This
+// goes by where the rain was and who is fed, and not by how a square remembers being wet.
+pub proof fn grass_follows_rain(
+  start: Season,
+  first: Season,
+  second: Season,
+  third: Season,
+  square: Square,
+) {
+  require follows(start, first) and follows(first, second) and follows(second, third)
+  require not is_river(square)
+
+  spec has_passed = distance(square, first.rain) <= 1 and distance(square, second.rain) > 1
+  spec grazers = gathered(first.herds, second.rain, second.storm.square, square, squares)
+  spec still_stands = first.land[square] is not (:bare | :wet) and grazers == 0
+  spec came = gathered(second.herds, third.rain, third.storm.square, square, squares)
+  claim if came > 0 {
+    (third.herds[square] == came) == (has_passed or still_stands)
+  }
+}
