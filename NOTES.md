@@ -1,10 +1,6 @@
 # Notes
 
 ## Open questions about the spec
-- **Does rain on standing grass count?** No. If you pass over grass on night 1 and a herd eats it on
-  night 2, the square is bare on night 3, though the spec says "Grass rises two turns after you
-  pass" with no exception. The alternative is a fourth kind of ground, wet grass, which would make
-  every plain kinder.
 - **Who moves first?** The dry storm does, so that you can see both thunders before the herds step.
 - **Can the storm hold a herd forever?** If it could hover, nothing would ever be nearer than it is,
   and no play could win that herd back. So the two clouds move differently: the storm has to blow
@@ -24,9 +20,9 @@
 1. The living, the arrived and the lost always total one million.
 2. Every herd takes one step toward the nearer thunder, whichever storm that is, and stands still
    if they're equally near.
-3. Grass rises two turns after the rain passes over ground without any, and never anywhere else.
+3. Grass rises two turns after the rain passes, whatever stood there, and never anywhere else.
    The dry storm waters nothing.
-4. A herd on grass eats it bare and loses nobody. A hungry herd dwindles.
+4. A herd on grass, wet or not, eats it all and loses nobody. A hungry herd dwindles.
 5. Each prophecy comes from a line of legal play that the storm really searched, and its numbers
    are what happens on that line.
 6. Neither cloud makes a move that the rules forbid, and a mistyped line never costs a night.

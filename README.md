@@ -18,12 +18,15 @@ A step is one square north, south, east or west. Each night:
 3. Every herd takes one step toward the thunder that's fewer steps away, or stands still if both
    are as near. It closes the longer gap, and goes north or south if the gaps are equal. Herds that
    meet become one.
-4. A herd on grass eats it bare. On any other ground it loses a tenth, rounded up to a thousand. A
-   herd that steps into the river has arrived.
-5. You wet your square and the four beside it, except where grass stands. Wet a square on night 1
-   and be gone on night 2, and it has grass from night 3 on.
+4. A herd on grass, wet or not, eats it all. On any other ground it loses a tenth, rounded up to a
+   thousand. A herd that steps into the river has arrived.
+5. You wet your square and the four beside it, whether or not grass stands there, but never the
+   river. Wet a square on night 1 and be gone on night 2, and it has grass from night 3 on, even if
+   a herd grazed it on night 2. Grass stands until it's eaten, and a square holds one meal at most.
 
-So a herd at your heels finds only mud. Water ahead of it, or where the storm is about to lead it.
+The plain shows `___` for bare ground, `,,,` for wet ground, `"""` for grass and `","` for wet grass.
+
+A herd at your heels finds only mud. Water ahead of it, or where the storm is about to lead it.
 
 | Type | To |
 |-|-|

@@ -41,8 +41,8 @@ pub fn Model.new(season: Season) -> Model {
 
   for square, spot in places {
     if season.herds[square] > 0 { model.herds[spot] = season.herds[square] }
-    if season.land[square] == :grass { _ = model.grass.add(spot) }
-    if season.land[square] == :wet { model.last_rain[spot] = season.nights_passed }
+    if season.land[square] is :grass | :wet_grass { _ = model.grass.add(spot) }
+    if season.land[square] is :wet | :wet_grass { model.last_rain[spot] = season.nights_passed }
   }
 
   model

@@ -20,11 +20,14 @@ pub const help = """
   3. Every herd takes one step toward the thunder that's fewer steps away. It
      closes the longer gap, and goes north or south if the gaps are equal. If
      both thunders are as near, it stands still. Herds that meet become one.
-  4. A herd on grass eats it bare. A herd on any other ground loses a tenth,
-     rounded up to a thousand. A herd in the river has arrived, and is safe.
-  5. You wet your square and the four beside it, except where grass stands. Wet
-     ground that you have left turns to grass: water it on night 1, be gone on
-     night 2, and it feeds a herd from night 3 on.
+  4. A herd on grass, wet or not, eats it all. A herd on any other ground loses
+     a tenth, rounded up to a thousand. A herd in the river has arrived, and is
+     safe.
+  5. You wet your square and the four beside it, whether or not grass stands
+     there. A wet square that you have left has grass by morning, even if a herd
+     has just grazed it: water it on night 1, be gone on night 2, and it feeds a
+     herd from night 3 on. Grass stands until it's eaten, and a square holds one
+     meal at most.
 
   A herd at your heels finds only mud. Water ahead of it, or where the storm is
   about to lead it.

@@ -6,7 +6,8 @@ import ./season { Season, season_nights }
 
 const cell_width = 7
 
-pub const legend = `___ bare  ,,, wet  """ grass  200 herd, in thousands  ? storm's next squares`
+const ground_legend = `___ bare  ,,, wet  """ grass  "," wet grass`
+pub const legend = "{ground_legend}\n200 herd, in thousands  ? storm's next squares"
 
 pub fn head_count(thousands: Int) -> Text { (thousands * 1000).with_commas() }
 
@@ -54,12 +55,14 @@ fn floor(square: Square, season: Season) -> Text {
 }
 
 table texture(ground: Ground) -> Str {
-  :bare  => "_"
-  :wet   => ","
-  :grass => "\""
+  :bare      => `_`
+  :wet       => `,`
+  :grass     => `"`
+  :wet_grass => `",`
 }
 
 fn centered(text: Str, fill: Str) -> Text {
-  room = cell_width - text.size
-  fill.repeat(room / 2) + text + fill.repeat(room - room / 2)
+  background = fill.repeat(cell_width)
+  start = (cell_width - text.size) / 2
+  background[..start] + text + background[start + text.size..cell_width]
 }

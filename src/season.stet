@@ -66,18 +66,19 @@ pub fn Season.after(self, storm: Storm, rain: Square) -> Season {
   // Each square has just those who walked to it and didn't starve there. The river keeps nobody.
   claim every square in 0..squares {
     spec came = gathered(@herds, rain, storm.square, square, squares)
-    spec hungry = if @land[square] == :grass { 0 } else { (came + 9) / 10 }
+    spec hungry = if @land[square] is :grass | :wet_grass { 0 } else { (came + 9) / 10 }
     result.herds[square] == if is_river(square) { 0 } else { came - hungry }
   }
 
-  // Grass rises on wet ground that the rain has left, and stands until a herd comes to it.
+  // Just the land under the rain is wet, whatever stands there. Grass rises on each wet square that
+  // the rain has left, even if it was grazed tonight, and stands until a herd comes to it.
   claim every square in 0..squares {
     spec came = gathered(@herds, rain, storm.square, square, squares)
     spec has_rain = distance(square, rain) <= 1 and not is_river(square)
-    spec stands = @land[square] == :grass and came == 0
-    spec rises = @land[square] == :wet and not has_rain
-    (result.land[square] == :grass) == (stands or rises)
-      and (result.land[square] == :wet) == (has_rain and not stands)
+    spec stands = @land[square] is :grass | :wet_grass and came == 0
+    spec rises = @land[square] is :wet | :wet_grass and not has_rain
+    (result.land[square] is :grass | :wet_grass) == (stands or rises)
+      and (result.land[square] is :wet | :wet_grass) == has_rain
   }
 
   walked = herds.walk(@herds, rain, storm.square)
@@ -87,7 +88,7 @@ pub fn Season.after(self, storm: Storm, rain: Square) -> Season {
 
     if is_river(square) {
       arrived += size
-    } else {
+    } else if size > 0 {
       fallen = grass.starved(size, @land[square])
       living[square] = size - fallen
       lost += fallen

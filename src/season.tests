@@ -25,7 +25,7 @@ test "grass rises two turns after the rain passes" {
   expect season.land.count(ground => ground == :grass) == 5
 }
 
-test "rain on standing grass isn't stored for after it's eaten" {
+test "rain on standing grass brings new grass, though the old is eaten" {
   var land: Land = [:bare; squares]
   land[at("h4")] = :grass
   storm = Storm { square: at("a1"), heading: :east }
@@ -33,7 +33,7 @@ test "rain on standing grass isn't stored for after it's eaten" {
   season.play("a3", "h4")
   season.play("a5", "h6")  // The herd follows the rain onto h4, and eats it.
   expect season.herds[at("h4")] == 900
-  expect season.land[at("h4")] == :bare and season.land[at("g4")] == :grass
+  expect season.land[at("h4")] == :grass and season.land[at("g4")] == :grass
 }
 
 test "no grass rises while the rain stays" {

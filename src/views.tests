@@ -62,6 +62,12 @@ fn View.read_sky(edit self, spot: Place, cell: Str) {
 fn View.read_ground(edit self, spot: Place, cell: Str) {
   texture = cell[..1]
   if (texture == "~") != (spot.y == 6) { panic("the river is out of place") }
+  if cell == `",",","` {
+    _ = @grass.add(spot)
+    _ = @wet.add(spot)
+    return
+  }
+
   match texture {
     "\"" => _ = @grass.add(spot)
     "," => _ = @wet.add(spot)

@@ -109,7 +109,7 @@ test "a reckoning's remark suits whether more fell or fewer, and the last night'
 
   // With grass on every side, these herds are fed while they keep moving, and starve while they're
   // torn. The storm's best line falls between the two.
-  sizes: [(Str, Thousands); 2] = [("c2", 500), ("a5", 500)]
+  sizes: [(Str, Thousands); 2] = [("a1", 500), ("e3", 500)]
   start = torn_for(passed, sizes, :grass)
   prophecy = Prophecy(start)
   said = "Four nights ago I said {thousands_in_words(prophecy.fallen())}."

@@ -149,8 +149,8 @@ fn play_checked(region: Region, moves: Str) -> Text {
 
 test "all that a won game shows and says is what the model plays" {
   set_time_limit(120s)
-  expect play_checked(:seronera, "e4 d3 d5 e5 b5 e5 c4 c5 b5 d5 c6 c7")
-    == "You win: 675,000 stand in the river."
+  expect play_checked(:seronera, "f4 d3 d5 e3 e4 d5 e5 e6 d7 e7")
+    == "You win: 679,000 stand in the river."
 }
 
 test "all that a lost game shows and says is what the model plays" {

@@ -23,6 +23,6 @@ win() {
   awk 'length > 80 { print; wrong = 1 } END { exit wrong }' out
 }
 
-win ndutu 623,000 e4 d6 c5 c6 e6 d7 f6 g7 g4 g4 g4 f3 f6 g5 f7
-win seronera 675,000 e4 d3 d5 e5 b5 e5 c4 c5 b5 d5 c6 c7
-win grumeti 604,000 c3 e2 c3 d3 d5 a5 d5 e6 e4 e6 d7 b6 d7
+win ndutu 513,000 e4 d6 c5 c6 e6 d7 f6 g7 g4 g4 g4 f3 f6 g5 f7
+win seronera 679,000 f4 d3 d5 e3 e4 d5 e5 e6 d7 e7
+win grumeti 593,000 c4 d4 f3 e4 e3 f5 e4 f5 g4 f6 c6 e7 e7
