@@ -52,12 +52,12 @@ test "the storm keeps a herd from the river" {
 }
 
 test "the storm takes a sure win, though another move would leave less hope" {
-  storms = "e3 e1 c1 c3 e5 g3 i1 g3 g5 i7".words().list()
+  storms = "i3 i1 g1 g3 e3 c3 c1 e1".words().list()
   var season = plains.Region.grumeti.opening()
-  for night, rain in "d4 f4 f1 f3 e4 g5 h5 g7 g4 g5".words().list() {
+  for night, rain in "c3 c1 c4 c3 a2 a5 c4 e3".words().list() {
     season = night_after(season, storms[night], rain)
   }
 
-  // From g5 it can starve more than half in four nights, whatever the rain does. From g7 it can't.
-  expect best_line(season, 4).nights[0].storm.square == at("g5")
+  // From g3 it can starve more than half in four nights, whatever the rain does. From g1 it can't.
+  expect best_line(season, 4).nights[0].storm.square == at("g3")
 }
