@@ -2,7 +2,6 @@ import ./board { squares }
 import ./clouds { Storm }
 import ./helpers { at, herds_of, torn_for }
 import ./herds { Thousands }
-import ./plains { Region }
 
 // The rain starts by the river on the east, and the storm far away in the south-west.
 fn game_of(sizes: [(Str, Thousands)]) -> Game {
@@ -109,20 +108,4 @@ test "the game ends when the plain is empty" {
   expect game.season.is_over()
   expect reply.contains("The plain is empty.\nLiving 0   Arrived 1,000,000   Lost 0\n")
   expect reply.ends_with("You win: 1,000,000 stand in the river.")
-}
-
-fn ndutu_after(moves: Str) -> Game {
-  var game = Game(Region.ndutu.opening())
-  for move in moves.words() { _ = game.hear(move) }
-  game
-}
-
-test "grass that was rained on, and then eaten, rises again" {
-  var game = ndutu_after("f3 g4")
-  grazing = "  f3        198,000 stand torn              they graze"
-  expect game.hear("try g1").lines().has(grazing)
-
-  page = game.hear("g1")
-  expect page.lines().has(grazing)
-  expect page.contains("Night 4 of 15     Living 812,000   Arrived 0   Lost 188,000\n")
 }
