@@ -1,5 +1,5 @@
 import ./helpers { at, season_after }
-import ./model { Model, course }
+import ./model { Model, course, place }
 import ./plains
 import ./views { read_plain, view_of }
 
@@ -19,6 +19,19 @@ test "two clouds on one square are both drawn, and so is a storm's next square u
 test "any plain reads back as the season that was drawn" (choices: List<(u8, u8)>, storm: Storm) {
   season = season_after(choices.first_items(season_nights - 1))
   expect read_plain(draw(season, storm)) == view_of(Model(season), course(storm))
+}
+
+test "the drawn plain is enough to work out tomorrow's grass" (choices: List<(u8, u8)>, gust: u8) {
+  season = season_after(choices.first_items(season_nights - 2))
+  if season.is_over() { return }
+  storms = season.storm.moves()
+  storm = storms[gust % storms.size]
+
+  seen = read_plain(draw(season, storm))
+  for rain in clouds.rain_moves(season.rain) {
+    tomorrow = read_plain(draw(season.after(storm, rain), storm))
+    expect seen.grass_after(place(rain)) == tomorrow.grass
+  }
 }
 
 test "the storm and its next squares are drawn wherever it is" {

@@ -67,6 +67,7 @@ test "a herd that steps into the river has arrived" {
 
 test "any season agrees with the model" (
   starts: [u8; 8],
+  grounds: [Ground; 54],
   first_storm: Storm,
   first_rain: Square,
   choices: [(u8, u8); season_nights],
@@ -74,7 +75,10 @@ test "any season agrees with the model" (
   var sizes: Herds = [0; squares]
   for at, size in [1, 9, 40, 100, 150, 200, 249, 251] { sizes[Int(starts[at]) % 54] += size }
 
-  var season = Season.new(sizes, [:bare; squares], first_rain, first_storm)
+  var land: Land = [:bare; squares]
+  for square, ground in grounds { land[square] = ground }
+
+  var season = Season.new(sizes, land, first_rain, first_storm)
   var expected = Model(season)
   for (storm_choice, rain_choice) in choices {
     if season.is_over() { break }

@@ -38,6 +38,14 @@ pub fn view_of(state: Model, storm: Course) -> View {
   }
 }
 
+// Where a player who sees only this would expect grass tomorrow, after moving to `rain`.
+pub fn View.grass_after(self, rain: Place) -> Set<Place> {
+  grazed = @herds.keys().map(herd => herd.led_by(@storms[0], rain))
+  standing = @grass.keys().filter(spot => not grazed.has(spot))
+  rising = @wet.keys().filter(spot => spot.steps_to(rain) > 1)
+  Set.of(standing + rising)
+}
+
 // Reads the first plain in the text. It panics at anything that the legend doesn't explain.
 pub fn read_plain(text: Str) -> View {
   lines = text.lines()
