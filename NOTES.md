@@ -1,21 +1,5 @@
 # Notes
 
-## Open questions about the spec
-- **Who moves first?** The dry storm does, so that you can see both thunders before the herds step.
-- **Can the storm hold a herd forever?** If it could hover, nothing would ever be nearer than it is,
-  and no play could win that herd back. So the two clouds move differently: the storm has to blow
-  on every night. The herds' rule is still the same for both.
-- **Must a prophecy come true?** No. It's what happens on the line that the storm judged best for
-  both sides. You may play otherwise, and the storm searches again every night.
-- **Does the game stop at half a million?** No. You've won by then, but the season goes on, so that
-  you can bring in more.
-- **How hard should the storm play?** It takes any sure win within four nights, and otherwise
-  leaves you the least hope. It doesn't play just to put your half off, so it may say "I looked for
-  another way" when another move would delay that past the fourth night, as on grumeti after
-  `c3 e2 c3 d3 d5`. The alternative is to count any delay as a gain, however many heads it costs.
-- **Is a march with a pause still just marching?** No, since it has to be timed. On grumeti,
-  `d1 d3 d3 d4 d5 d6 d7` and then waiting wins, with 508,000. Ruling that out needs a new map.
-
 ## Rules that must always hold
 1. The living, the arrived and the lost always total one million.
 2. Every herd takes one step toward the nearer thunder, whichever storm that is, and stands still
@@ -26,12 +10,17 @@
 5. Each prophecy comes from a line of legal play that the storm really searched, and its numbers
    are what happens on that line.
 6. Neither cloud makes a move that the rules forbid, and a mistyped line never costs a night.
-7. The game can be won, but not by just marching north: any first move, then due north every night,
-   and then waiting over the river.
+7. Each plain can be won, but not by just marching north: any first move, then due north every
+   night, and then waiting over the river. A march with a pause isn't just marching, and may win.
 8. The storm never passes up a sure win that's within its four nights.
+9. The plain as it's drawn tells you all that you need to work out where grass will be tomorrow.
 
 ## Other rules that a player would notice
 - Nothing is random: the same moves on the same plain always get the same answers.
+- The storm doesn't play just to delay your half, so it may say "I looked for another way" when
+  another move would put that off.
+- A prophecy needn't come true. You may play otherwise, and the storm searches again every night.
+- Play goes on after half has arrived, so that you can bring in more.
 - The clouds may share a square, and then every herd is torn. Either may go over the river.
 - One square of grass feeds a herd of any size for a night. Hooves don't harm wet ground, and rain
   doesn't harm grass.

@@ -24,7 +24,7 @@ A step is one square north, south, east or west. Each night:
    river. Wet a square on night 1 and be gone on night 2, and it has grass from night 3 on, even if
    a herd grazed it on night 2. Grass stands until it's eaten, and a square holds one meal at most.
 
-The plain shows `___` for bare ground, `,,,` for wet ground, `"""` for grass and `","` for wet grass.
+The plain shows `___` for bare ground, `,,,` for wet, `"""` for grass and `","` for wet grass.
 
 A herd at your heels finds only mud. Water ahead of it, or where the storm is about to lead it.
 
@@ -43,8 +43,11 @@ A herd at your heels finds only mud. Water ahead of it, or where the storm is ab
   or south on a tie. Swapping the two storms changes no herd's step.
 - After a night, each square holds just those who walked to it, less a tenth if it had no grass.
   Just those who walked into the river have arrived.
-- Only the rain wets ground. Grass rises just on wet ground that the rain has left, and stands until
-  a herd eats it.
+- After a night, just the rain's square and the four beside it are wet, with or without grass, and
+  never the river. Grass rises just on wet squares that the rain has left, even if they were grazed
+  that night, and stands until a herd eats it.
+- Over any three nights, a herd on the plain is fed on the third just where the rain fell on the
+  first and not on the second, or where grass stood uneaten through the second.
 - The storm has just the moves given above, and always has one. It's cornered only on the four
   squares at a corner, while blowing diagonally into it. No night is played with an illegal move.
 - Every prophecy holds the line that the search returned for the plain as it stands. That line
@@ -73,6 +76,7 @@ panic, short of running out of stack or memory. Printing them isn't.
   night's plain and `?` marks, each herd's step, the prophecy, the line that `why` shows, and the
   reckoning. Generated plains are read back too, and every aside and remark of the storm's has an
   example.
+- That a drawn plain is enough to work out tomorrow's grass, for each move that you could make.
 - That the model agrees with the rules on generated seasons, and with the four-night search in six
   positions.
 - That each plain can be won, and that marching north ahead of the largest herd loses on all three.
