@@ -14,6 +14,12 @@
    night, and then waiting over the river. A march with a pause isn't just marching, and may win.
 8. The storm never passes up a sure win that's within its four nights.
 9. The plain as it's drawn tells you all that you need to work out where grass will be tomorrow.
+10. After any undos and resumes, the game answers as a fresh one would after the moves that stand,
+    apart from the count of nights taken back.
+11. Every night that's taken back is counted, and the count never falls.
+12. However the program is stopped, the save file holds a whole season. A file that's refused is left
+    untouched, and without `--save` no file is touched.
+13. No file gives a position that play couldn't reach.
 
 ## Other rules that a player would notice
 - Nothing is random: the same moves on the same plain always get the same answers.
@@ -38,5 +44,17 @@
   full.
 - Commands ignore case and extra spaces. An empty line shows the plain, `?` is `help`, and the end
   of input quits.
-- The exit code is 0 whoever wins, 2 for a wrong option or input that can't be read, 101 if output
-  can't be written, and 141 if its pipe closes.
+- `undo N` takes digits alone, however many. If N is more than the nights that stand, it takes back
+  nothing and says how many do. A `stay` is given as its square.
+- The program leaves only on `quit` or the end of input. After the ending, any move, `stay`,
+  `try SQUARE` or `why` gets "No night is left to play.", even for a square that's out of reach.
+- A save file has to be just as the game writes it: lower-case squares, single spaces, no leading
+  zeros, no blank lines, and a bare newline after every line. Its count may be of any size.
+- A refusal names the file's first bad line, or the first that's missing. A bad file is refused for
+  that, whatever `--plain` says.
+- The file is written when a season begins, and after each night and each undo, before the reply.
+  If such a later write fails, the change stands, and only the next night or undo tries again.
+- Two sittings on one file don't see each other. It holds the season of the last to write.
+- The exit code is 0 whoever wins, even if a later write failed. It's 2 for a wrong option, input
+  that can't be read, or a save file that's refused, can't be read or can't be begun. It's 101 if
+  output can't be written, and 141 if its pipe closes.
