@@ -1,7 +1,8 @@
 // A game as a conversation: a command comes in, and text goes out.
+import big { Nat }
 import ./board { Square, name }
 import ./clouds
-import ./commands { Command }
+import ./commands { Command, Count }
 import ./pages
 import ./picture { head_count }
 import ./prophecy { Prophecy }
@@ -13,6 +14,7 @@ pub type Game {
   pub readonly season: Season,
   pub readonly latest: Prophecy,
   earlier: List<Prophecy> = [],
+  pub readonly taken_back: Nat = Nat.zero(),  // Nothing limits how many nights are taken back.
 }
   // What the storm says and does tonight was worked out from the plain as it really is.
   claim @season.is_over() or @latest.start == @season
@@ -27,6 +29,16 @@ pub type Game {
 
 spec fn led_to(prophecy: Prophecy, next: Season) -> Bool {
   follows(prophecy.start, next) and next.storm == prophecy.nights[0].storm
+}
+
+// The game is back where it was that many nights ago, and has counted each of them.
+spec fn is_rewound(before: Game, after: Game, nights: Int) -> Bool {
+  kept = before.earlier.size - nights
+  0 <= kept < before.earlier.size
+    and after.earlier == before.earlier[..kept]
+    and after.latest == before.earlier[kept]
+    and after.season == before.earlier[kept].start
+    and after.taken_back.value() == before.taken_back.value() + nights
 }
 
 pub fn Game.new(season: Season) -> Game {
@@ -54,18 +66,23 @@ pub fn Game.respond(edit self, command: Command) -> Text {
 
   claim if rain is some(to) and board.distance(old @season.rain, to) <= 3 {
     follows(old @season, @season) and @season.rain == to and @season.storm == (old @latest).storm()
+  } else if command is :undo(nights) and nights <= (old @earlier).size {
+    is_rewound(old self, self, nights)
   } else {
     identical(self, old self)
   }
 
-  // The prophecy that was spoken joins the earlier ones, and those never change.
-  claim if @season != old @season { @earlier == old @earlier + [old @latest] }
+  // The prophecy that was spoken joins the earlier ones, and those don't change.
+  claim if @season != old @season and command is not :undo(_) {
+    @earlier == old @earlier + [old @latest] and @taken_back == old @taken_back
+  }
 
   match command {
     :move(to) => @refusal(to) else @pass_night(to)
     :stay => @pass_night(@season.rain)
     :preview(to) => @refusal(to) else @preview(to)
     :why => @explain()
+    :undo(nights) => @undo(nights)
     :board => @scene()
     :help => "{pages.help}\n\n{@prompt()}"
     :quit => "The rain moves off.\n{picture.tally(@season)}"
@@ -104,6 +121,36 @@ fn Game.pass_night(edit self, rain: Square) -> Text {
   }
 
   passages.join("\n\n")
+}
+
+// The plain after each night that stands, with the clouds where they moved to that night.
+pub fn Game.nights(self) -> List<Season> {
+  List.filled_by(@earlier.size, at => {
+    if at + 1 < @earlier.size { @earlier[at + 1].start } else { @season }
+  })
+}
+
+fn Game.undo(edit self, count: Count) -> Text {
+  standing = @earlier.size
+  if standing == 0 { return "There is no night to take back.\n{@prompt()}" }
+  if count > standing { return "You can take back {standing} at most.\n{@prompt()}" }
+
+  kept = standing - count
+  moves = @nights()[kept..].map(night => name(night.rain)).join(" ")
+  last = @season.nights_passed
+  span = if count == 1 { "night {last}" } else { "nights {last - count + 1} to {last}" }
+
+  // Each prophecy holds the plain that it was made from, so the storm needn't search again.
+  @latest = @earlier[kept]
+  @season = @latest.start
+  @earlier.truncate(kept)
+  @taken_back = @taken_back.add(Nat.from_u64(u64(count)))
+  "You take back {span}: {moves}.\n\n{@scene()}"
+}
+
+// Puts the count of nights taken back on a line under the text, once there are any.
+fn Game.with_count(self, text: Str) -> Text {
+  if @taken_back.is_zero() { text } else { "{text}\nNights taken back: {@taken_back}" }
 }
 
 // The rain's moves on tonight's line are the best that the storm could find for it, so showing them
@@ -173,7 +220,7 @@ fn Game.scene(self) -> Text {
 }
 
 fn Game.prompt(self) -> Text {
-  "You are over {name(@season.rain)}. Where to? (a square, stay, try SQUARE, why, board, help, quit)"
+  "You are over {name(@season.rain)}. Where to? (a square, stay, try SQUARE, why, undo, help, quit)"
 }
 
 fn turning_point(before: Season, after: Season) -> Str? {
@@ -199,5 +246,5 @@ fn Game.ending(self) -> Text {
   var speeches = List<Text>()
   if @reckoning() is some(words) { speeches.push(words) }
   speeches.push(voice.quoted(voice.farewell(@season)))
-  "{closing}\n{picture.tally(@season)}\n\n{speeches.join("\n")}\n\n{verdict}"
+  "{closing}\n{picture.tally(@season)}\n\n{speeches.join("\n")}\n\n{@with_count(verdict)}"
 }

@@ -109,3 +109,42 @@ test "the game ends when the plain is empty" {
   expect reply.contains("The plain is empty.\nLiving 0   Arrived 1,000,000   Lost 0\n")
   expect reply.ends_with("You win: 1,000,000 stand in the river.")
 }
+
+const asked = "Where to? (a square, stay, try SQUARE, why, undo, help, quit)"
+
+test "undo names the nights and their moves, and shows the plain as it was" {
+  var game = game_of([("i6", 1000)]), boards = List<Text>()
+  for line in ["h6", "stay", "g5"] {
+    boards.push(game.hear("board"))
+    _ = game.hear(line)
+  }
+
+  expect game.hear("undo") == "You take back night 3: g5.\n\n{boards[2]}"
+  expect game.hear("undo 2") == "You take back nights 1 to 2: h6 h6.\n\n{boards[0]}"
+}
+
+test "an undo of more nights than stand changes nothing" {
+  var game = game_of([("i6", 1000)])
+  expect game.hear(each("undo", "undo 3"))
+    == "There is no night to take back.\nYou are over i6. {asked}"
+
+  _ = game.hear("stay")
+  before = game
+  for line in ["undo 2", "undo 99999999999999999999999"] {
+    expect game.hear(line) == "You can take back 1 at most.\nYou are over i6. {asked}"
+    expect game == before
+  }
+}
+
+test "every night that's taken back is counted under the verdict" {
+  var game = game_of([("i6", 1000)])
+  for line in ["stay", "stay", "undo 2", "undo", "stay", "undo"] { _ = game.hear(line) }
+  expect game.hear("i7").ends_with("You win: 1,000,000 stand in the river.\nNights taken back: 3")
+}
+
+test "the news of half won is told again once its night is taken back" {
+  var game = game_of([("i6", 500), ("a2", 500)])
+  news = game.hear("i7")
+  expect news.contains("You have won.") and not game.hear("undo").contains("You have won.")
+  expect game.hear("i7") == news
+}

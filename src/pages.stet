@@ -36,6 +36,7 @@ pub const help = """
     stay     let the night pass where you are
     try e4   see what the herds would do, without moving
     why      see the line of play behind the storm's prophecy
+    undo     take back a night, or several with undo 3. Each one is counted
     board    show the plain again
     quit     leave
   """
