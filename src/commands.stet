@@ -9,6 +9,7 @@ pub type Command =
   | preview(Square)
   | why
   | undo(Count)
+  | log
   | board
   | help
   | quit
@@ -22,6 +23,7 @@ pub fn parse(line: [u8]) -> Command {
     ["why"] => :why
     ["undo"] => :undo(1)
     ["undo", word] => if parse_count(word) is some(nights) { :undo(nights) } else { :unknown }
+    ["log"] => :log
     ["help"] | ["?"] => :help
     ["quit"] => :quit
     ["try", word] => if board.parse_square(word) is some(square) {
@@ -46,6 +48,7 @@ expect parse("undo") == :undo(1)
 expect parse("  UNDO  12 ") == :undo(12)
 expect parse("undo 99999999999999999999999") is :undo(nights) and nights > 15
 expect parse("undo {each("0", "00", "two", "-1", "+1", "1.0", "1 1")}") == :unknown
+expect parse("log") == :log
 expect parse("") == :board
 expect parse("j1") == :unknown
 expect parse("b1 c1") == :unknown

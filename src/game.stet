@@ -5,12 +5,14 @@ import ./clouds
 import ./commands { Command, Count }
 import ./pages
 import ./picture { head_count }
+import ./plains { Region }
 import ./prophecy { Prophecy }
 import ./report
 import ./season { Season, follows, goal }
 import ./voice
 
 pub type Game {
+  pub readonly plain: Region,
   pub readonly season: Season,
   pub readonly latest: Prophecy,
   earlier: List<Prophecy> = [],
@@ -41,11 +43,12 @@ spec fn is_rewound(before: Game, after: Game, nights: Int) -> Bool {
     and after.taken_back.value() == before.taken_back.value() + nights
 }
 
-pub fn Game.new(season: Season) -> Game {
-  require not season.is_over()
-  claim result.season == season and result.earlier.is_empty()
+pub fn Game.new(plain: Region) -> Game {
+  claim result.plain == plain and result.season == plain.opening()
+  claim result.earlier.is_empty() and result.taken_back.is_zero()
 
-  Game { season, latest: Prophecy(season) }
+  season = plain.opening()
+  Game { plain, season, latest: Prophecy(season) }
 }
 
 pub fn Game.introduce(self) -> Text {
@@ -83,6 +86,7 @@ pub fn Game.respond(edit self, command: Command) -> Text {
     :preview(to) => @refusal(to) else @preview(to)
     :why => @explain()
     :undo(nights) => @undo(nights)
+    :log => @log()
     :board => @scene()
     :help => "{pages.help}\n\n{@prompt()}"
     :quit => "The rain moves off.\n{picture.tally(@season)}"
@@ -123,6 +127,11 @@ fn Game.pass_night(edit self, rain: Square) -> Text {
   passages.join("\n\n")
 }
 
+// The plain before the first night.
+pub fn Game.opening(self) -> read Season {
+  if @earlier.first() is some(first) { first.start } else { @season }
+}
+
 // The plain after each night that stands, with the clouds where they moved to that night.
 pub fn Game.nights(self) -> List<Season> {
   List.filled_by(@earlier.size, at => {
@@ -146,6 +155,11 @@ fn Game.undo(edit self, count: Count) -> Text {
   @earlier.truncate(kept)
   @taken_back = @taken_back.add(Nat.from_u64(u64(count)))
   "You take back {span}: {moves}.\n\n{@scene()}"
+}
+
+fn Game.log(self) -> Text {
+  rows = report.table_of_nights(@opening(), @nights(), shows_rain: true)
+  "The season so far, on {@plain.name}:\n{@with_count(rows)}\n\n{@prompt()}"
 }
 
 // Puts the count of nights taken back on a line under the text, once there are any.

@@ -3,10 +3,13 @@ import ./clouds { Storm }
 import ./helpers { at, herds_of, torn_for }
 import ./herds { Thousands }
 
+// A game that begins from any position, under ndutu's name.
+fn game_from(season: Season) -> Game { Game { plain: :ndutu, season, latest: Prophecy(season) } }
+
 // The rain starts by the river on the east, and the storm far away in the south-west.
 fn game_of(sizes: [(Str, Thousands)]) -> Game {
   storm = Storm { square: at("a1"), heading: :east }
-  Game(Season.new(herds_of(sizes), [:bare; squares], at("i6"), storm))
+  game_from(Season.new(herds_of(sizes), [:bare; squares], at("i6"), storm))
 }
 
 fn Game.hear(edit self, line: Str) -> Text { @respond(commands.parse(line)) }
@@ -61,7 +64,7 @@ test "the storm owns up to a prophecy when it comes due" {
 }
 
 test "the storm owns up to the prophecy that comes due as the game ends" {
-  var game = Game(torn_for(11, [("i1", 1000)], :bare))
+  var game = game_from(torn_for(11, [("i1", 1000)], :bare))
   expect game.introduce().contains("In four nights, eighty-six thousand of these lie down.")
   for _ in 0..3 { _ = game.hear("stay") }
 
@@ -74,7 +77,7 @@ test "the storm owns up to the prophecy that comes due as the game ends" {
 }
 
 test "the last night doesn't tell of a tomorrow" {
-  var game = Game(torn_for(14, [("i1", 1000)], :bare))
+  var game = game_from(torn_for(14, [("i1", 1000)], :bare))
   expect game.hear("board").lines().all(line => not (line.contains("|") and line.contains("?")))
   expect game.hear("why").lines()[0]
     == "The line behind tonight's prophecy. Your own move stays hidden."
@@ -147,4 +150,27 @@ test "the news of half won is told again once its night is taken back" {
   news = game.hear("i7")
   expect news.contains("You have won.") and not game.hear("undo").contains("You have won.")
   expect game.hear("i7") == news
+}
+
+test "the log has the nights that stand, and then the count of those that don't" {
+  var game = game_of([("i6", 500), ("a2", 500)])
+  expect game.hear("log") == """
+    The season so far, on ndutu:
+         night     storm      rain  lie down    arrive
+        in all                             0         0
+
+    You are over i6. {asked}
+    """
+
+  for line in ["stay", "i7", "stay", "undo"] { _ = game.hear(line) }
+  expect game.hear("log") == """
+    The season so far, on ndutu:
+         night     storm      rain  lie down    arrive
+             1        a3        i6   100,000         0
+             2        c3        i7    45,000   450,000
+        in all                       145,000   450,000
+    Nights taken back: 1
+
+    You are over i7. {asked}
+    """
 }

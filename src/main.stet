@@ -13,7 +13,7 @@ data Options {
 Options is cli.Cli { plain as "--plain" }
 
 fn play(plain: Region) {
-  var game = Game(plain.opening()), input = io.stdin()
+  var game = Game(plain), input = io.stdin()
   Console.print(game.introduce())
   while not game.season.is_over() {
     command = if input.read_line() is some(line) { commands.parse(line) } else { :quit }

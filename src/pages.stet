@@ -37,6 +37,7 @@ pub const help = """
     try e4   see what the herds would do, without moving
     why      see the line of play behind the storm's prophecy
     undo     take back a night, or several with undo 3. Each one is counted
+    log      list the nights that stand
     board    show the plain again
     quit     leave
   """

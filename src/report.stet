@@ -45,9 +45,14 @@ fn fate(square: Square, gone: Int) -> Text {
 }
 
 pub fn line_of_play(prophecy: Prophecy, shows_rain: Bool) -> Text {
+  table_of_nights(prophecy.start, prophecy.nights, shows_rain)
+}
+
+// Gives a row to each of the nights that follow `start`, and then their totals.
+pub fn table_of_nights(start: Season, nights: [Season], shows_rain: Bool) -> Text {
   var lines: List<Text> = [table_row(["night", "storm", "rain", "lie down", "arrive"])]
-  for at, after in prophecy.nights {
-    before = if at == 0 { prophecy.start } else { prophecy.nights[at - 1] }
+  for at, after in nights {
+    before = if at == 0 { start } else { nights[at - 1] }
     lines.push(table_row([
       "{after.nights_passed}",
       name(after.storm.square),
@@ -57,12 +62,13 @@ pub fn line_of_play(prophecy: Prophecy, shows_rain: Bool) -> Text {
     ]))
   }
 
+  end = nights.last() else start
   lines.push(table_row([
     "in all",
     "",
     "",
-    head_count(prophecy.fallen()),
-    head_count(prophecy.drinking()),
+    head_count(end.lost - start.lost),
+    head_count(end.arrived - start.arrived),
   ]))
   lines.join("\n")
 }

@@ -11,7 +11,7 @@ const wet_grass = `",",","`
 
 // Returns what the game prints for the last of these commands.
 fn page_after(lines: [Str]) -> Text {
-  var game = Game(Region.ndutu.opening()), page = ""
+  var game = Game(Region.ndutu), page = ""
   for line in lines { page = game.respond(commands.parse(line)) }
   page
 }

@@ -109,8 +109,8 @@ fn check_report(report: Str, before: Model, after: Model) {
 
 // Plays the moves, and then stays where it is until the game ends. Returns the last line printed.
 fn play_checked(region: Region, moves: Str) -> Text {
-  var game = Game(region.opening()), state = Model(region.opening())
-  var page = game.introduce(), history = List<Heard>()
+  var game = Game(region), state = Model(region.opening())
+  var page = game.introduce(), history = List<Heard>(), played = List<Row>()
   while not state.is_over() {
     why = game.respond(:why).split_text("\n\n").map(passage => "{passage}")
     heard = Heard { start: state, rows: read_rows(why[0]) }
@@ -134,8 +134,17 @@ fn play_checked(region: Region, moves: Str) -> Text {
     check_report(game.respond(commands.parse("try {square}")).cut_text("\n\n").0, state, next)
     page = game.respond(commands.parse(square))
     check_report(page.cut_text("\n\n").0, state, next)
+    played.push(Row {
+      night: next.nights,
+      storm: name(storm.place),
+      rain: square,
+      fallen: next.lost - state.lost,
+      drinking: next.arrived - state.arrived,
+    })
+
     state = next
 
+    if not state.is_over() { expect read_rows(game.respond(:log)) == played }
     expect game.season.is_over() == state.is_over() and page.contains(tally_of(state))
     if history.get(history.size - 4) is some(due) and due.rows.size == 4 {
       expect unwrapped(page).contains(due.reckoning(state))
