@@ -51,15 +51,9 @@ pub fn Game.new(plain: Region) -> Game {
   Game { plain, season, latest: Prophecy(season) }
 }
 
-pub fn Game.introduce(self) -> Text {
-  require not @season.is_over()
-
-  "{pages.welcome}\n\n{@scene()}"
-}
+pub fn Game.introduce(self) -> Text { "{pages.welcome}\n\n{@view()}" }
 
 pub fn Game.respond(edit self, command: Command) -> Text {
-  require not @season.is_over()
-
   // A legal move plays one night, against the storm's move that was shown. Nothing else does.
   spec rain = match command {
     :move(to) => some(to)
@@ -67,7 +61,9 @@ pub fn Game.respond(edit self, command: Command) -> Text {
     else => none
   }
 
-  claim if rain is some(to) and board.distance(old @season.rain, to) <= 3 {
+  claim if rain is some(to)
+      and not (old @season).is_over()
+      and board.distance(old @season.rain, to) <= 3 {
     follows(old @season, @season) and @season.rain == to and @season.storm == (old @latest).storm()
   } else if command is :undo(nights) and nights <= (old @earlier).size {
     is_rewound(old self, self, nights)
@@ -81,13 +77,15 @@ pub fn Game.respond(edit self, command: Command) -> Text {
   }
 
   match command {
+    :move(_) | :stay | :preview(_) | :why if @season.is_over() =>
+      "No night is left to play.\n{@prompt()}"
     :move(to) => @refusal(to) else @pass_night(to)
     :stay => @pass_night(@season.rain)
     :preview(to) => @refusal(to) else @preview(to)
     :why => @explain()
     :undo(nights) => @undo(nights)
     :log => @log()
-    :board => @scene()
+    :board => @view()
     :help => "{pages.help}\n\n{@prompt()}"
     :quit => "The rain moves off.\n{picture.tally(@season)}"
     :unknown => "The herds don't know that sound.\n{@prompt()}"
@@ -117,13 +115,8 @@ fn Game.pass_night(edit self, rain: Square) -> Text {
   if not after.is_over() { @latest = Prophecy(after) }
 
   var passages: List<Text> = ["You rain on {name(rain)}.\n{report.night(before, after)}"]
-  if after.is_over() {
-    passages.push(@ending())
-  } else {
-    if turning_point(before, after) is some(news) { passages.push(news) }
-    passages.push(@scene())
-  }
-
+  if not after.is_over() and turning_point(before, after) is some(news) { passages.push(news) }
+  passages.push(@view())
   passages.join("\n\n")
 }
 
@@ -213,6 +206,11 @@ fn Game.reckoning(self) -> Text? {
   voice.quoted(voice.reckon(try @due(), @season))
 }
 
+// What `board` shows.
+fn Game.view(self) -> Text {
+  if @season.is_over() { @ending() } else { @scene() }
+}
+
 fn Game.scene(self) -> Text {
   // The plain that's drawn is the one that `respond` plays the night on, with the same storm.
   claim before picture.draw(drawn, blown) { drawn == @season and blown == @latest.storm() }
@@ -234,6 +232,7 @@ fn Game.scene(self) -> Text {
 }
 
 fn Game.prompt(self) -> Text {
+  if @season.is_over() { return "The season is done. (undo, log, quit)" }
   "You are over {name(@season.rain)}. Where to? (a square, stay, try SQUARE, why, undo, help, quit)"
 }
 
@@ -260,5 +259,5 @@ fn Game.ending(self) -> Text {
   var speeches = List<Text>()
   if @reckoning() is some(words) { speeches.push(words) }
   speeches.push(voice.quoted(voice.farewell(@season)))
-  "{closing}\n{picture.tally(@season)}\n\n{speeches.join("\n")}\n\n{@with_count(verdict)}"
+  "{closing}\n{picture.tally(@season)}\n\n{speeches.join("\n")}\n\n{@with_count(verdict)}\n\n{@prompt()}"
 }

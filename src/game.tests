@@ -3,6 +3,9 @@ import ./clouds { Storm }
 import ./helpers { at, herds_of, torn_for }
 import ./herds { Thousands }
 
+const asked = "Where to? (a square, stay, try SQUARE, why, undo, help, quit)"
+const done = "The season is done. (undo, log, quit)"
+
 // A game that begins from any position, under ndutu's name.
 fn game_from(season: Season) -> Game { Game { plain: :ndutu, season, latest: Prophecy(season) } }
 
@@ -95,7 +98,7 @@ test "a thousand short of half loses" {
 
   expect game.season.nights_passed == 15
   expect last.contains("The season is over.\n")
-  expect last.ends_with("The dry storm wins: you are 1,000 short.")
+  expect last.ends_with("The dry storm wins: you are 1,000 short.\n\n{done}")
 }
 
 test "the player is told once when fewer than half are left" {
@@ -110,10 +113,8 @@ test "the game ends when the plain is empty" {
   reply = game.hear("i7")
   expect game.season.is_over()
   expect reply.contains("The plain is empty.\nLiving 0   Arrived 1,000,000   Lost 0\n")
-  expect reply.ends_with("You win: 1,000,000 stand in the river.")
+  expect reply.ends_with("You win: 1,000,000 stand in the river.\n\n{done}")
 }
-
-const asked = "Where to? (a square, stay, try SQUARE, why, undo, help, quit)"
 
 test "undo names the nights and their moves, and shows the plain as it was" {
   var game = game_of([("i6", 1000)]), boards = List<Text>()
@@ -142,7 +143,8 @@ test "an undo of more nights than stand changes nothing" {
 test "every night that's taken back is counted under the verdict" {
   var game = game_of([("i6", 1000)])
   for line in ["stay", "stay", "undo 2", "undo", "stay", "undo"] { _ = game.hear(line) }
-  expect game.hear("i7").ends_with("You win: 1,000,000 stand in the river.\nNights taken back: 3")
+  expect game.hear("i7")
+    .ends_with("You win: 1,000,000 stand in the river.\nNights taken back: 3\n\n{done}")
 }
 
 test "the news of half won is told again once its night is taken back" {
@@ -173,4 +175,30 @@ test "the log has the nights that stand, and then the count of those that don't"
 
     You are over i7. {asked}
     """
+}
+
+test "after the ending, no night is left to play, and the rest works as usual" {
+  var game = game_of([("i6", 1000)])
+  ending = game.hear("i7").cut_text("\n\n").1
+  finished = game
+
+  for line in ["i6", "a1", "stay", "try i6", "try a1", "why"] {
+    expect game.hear(line) == "No night is left to play.\n{done}"
+  }
+
+  expect game.hear("board") == ending and game.hear("") == ending
+  expect game.hear("help") == "{pages.help}\n\n{done}"
+  expect game.hear("moo") == "The herds don't know that sound.\n{done}"
+  expect game.hear("undo 2") == "You can take back 1 at most.\n{done}"
+  expect game.hear("log").ends_with("0 1,000,000\n\n{done}")
+  expect game.hear("quit") == "The rain moves off.\nLiving 0   Arrived 1,000,000   Lost 0"
+  expect game == finished
+}
+
+test "the last night can be taken back, and played another way" {
+  var game = game_from(torn_for(14, [("a6", 1000)], :grass))
+  board = game.hear("board")
+  expect game.hear("stay").contains("The season is over.\n")
+  expect game.hear("undo") == "You take back night 15: c3.\n\n{board}"
+  expect game.hear("c4").starts_with("You rain on c4.\n") and game.season.is_over()
 }

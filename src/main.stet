@@ -15,7 +15,7 @@ Options is cli.Cli { plain as "--plain" }
 fn play(plain: Region) {
   var game = Game(plain), input = io.stdin()
   Console.print(game.introduce())
-  while not game.season.is_over() {
+  loop {
     command = if input.read_line() is some(line) { commands.parse(line) } else { :quit }
     Console.print("\n{game.respond(command)}")
     if command == :quit { return }

@@ -107,7 +107,7 @@ fn check_report(report: Str, before: Model, after: Model) {
   expect losses.sum(figures => thousands(figures)) == after.lost - before.lost
 }
 
-// Plays the moves, and then stays where it is until the game ends. Returns the last line printed.
+// Plays the moves, and then stays where it is until the game ends. Returns the verdict.
 fn play_checked(region: Region, moves: Str) -> Text {
   var game = Game(region), state = Model(region.opening())
   var page = game.introduce(), history = List<Heard>(), played = List<Row>()
@@ -144,7 +144,7 @@ fn play_checked(region: Region, moves: Str) -> Text {
 
     state = next
 
-    if not state.is_over() { expect read_rows(game.respond(:log)) == played }
+    expect read_rows(game.respond(:log)) == played
     expect game.season.is_over() == state.is_over() and page.contains(tally_of(state))
     if history.get(history.size - 4) is some(due) and due.rows.size == 4 {
       expect unwrapped(page).contains(due.reckoning(state))
@@ -153,7 +153,8 @@ fn play_checked(region: Region, moves: Str) -> Text {
     }
   }
 
-  page.lines().last() else panic("nothing was printed")
+  ending = page.strip_suffix("\n\nThe season is done. (undo, log, quit)") else panic("no prompt")
+  ending.lines().last() else panic("no verdict")
 }
 
 test "all that a won game shows and says is what the model plays" {

@@ -7,7 +7,8 @@ set -eu
 [ "$(grep -c "don't know that sound" out)" = 2 ]
 [ "$(grep -c '^Night' out)" = 1 ]
 
-# Input that never stops doesn't outlast the season.
-yes stay | "$PROGRAM" > out
+# Moves that go on long after the ending play no more nights.
+yes stay | head -n 100015 | "$PROGRAM" > out
 [ "$(grep -c '^Night' out)" = 15 ]
-tail -n 1 out | grep -q '^The dry storm wins'
+[ "$(grep -c '^The dry storm wins' out)" = 1 ]
+[ "$(grep -c '^No night is left to play' out)" = 100000 ]

@@ -8,14 +8,15 @@ win() {
   arrived=$2
   shift 2
   printf '%s\n' "$@" | "$PROGRAM" --plain "$plain" > out
-  verdict=$(tail -n 1 out)
+  # The verdict is followed by the prompt and the reply to quit, which take five lines.
+  verdict=$(tail -n 6 out | head -n 1)
   if [ "$verdict" != "You win: $arrived stand in the river." ]; then
     echo "$plain: expected a win with $arrived, but got: $verdict"
     exit 1
   fi
 
-  # Each night prints one tally and the ending another, and each of them totals a million.
-  tr -d , < out | awk -v expected=$(($# + 1)) '
+  # Each night prints one tally, as do the ending and quitting, and each of them totals a million.
+  tr -d , < out | awk -v expected=$(($# + 2)) '
     /Living/ { seen += 1; if ($(NF - 4) + $(NF - 2) + $NF != 1000000) { print; wrong = 1 } }
     END { exit wrong || seen != expected }'
 
