@@ -43,12 +43,12 @@ spec fn is_rewound(before: Game, after: Game, nights: Int) -> Bool {
     and after.taken_back.value() == before.taken_back.value() + nights
 }
 
-pub fn Game.new(plain: Region) -> Game {
+pub fn Game.new(plain: Region, take taken_back: Nat = Nat.zero()) -> Game {
   claim result.plain == plain and result.season == plain.opening()
-  claim result.earlier.is_empty() and result.taken_back.is_zero()
+  claim result.earlier.is_empty() and result.taken_back == taken_back
 
   season = plain.opening()
-  Game { plain, season, latest: Prophecy(season) }
+  Game { plain, season, latest: Prophecy(season), taken_back }
 }
 
 pub fn Game.introduce(self) -> Text { "{pages.welcome}\n\n{@view()}" }
@@ -105,14 +105,22 @@ fn Game.preview(self, rain: Square) -> Text {
   "If you rain on {name(rain)}:\n{report.night(@season, after)}\n\n{@prompt()}"
 }
 
+// Plays one night, whether it was typed or read from a file.
+pub fn Game.play(edit self, rain: Square) {
+  proved require not @season.is_over() and clouds.rain_can_reach(@season.rain, rain)
+
+  after = @season.after(@latest.storm(), rain)
+  @season = after
+  @earlier.push(@latest)
+  if not after.is_over() { @latest = Prophecy(after) }
+}
+
 fn Game.pass_night(edit self, rain: Square) -> Text {
   proved require not @season.is_over() and clouds.rain_can_reach(@season.rain, rain)
 
   before = @season
-  after = before.after(@latest.storm(), rain)
-  @season = after
-  @earlier.push(@latest)
-  if not after.is_over() { @latest = Prophecy(after) }
+  @play(rain)
+  after = @season
 
   var passages: List<Text> = ["You rain on {name(rain)}.\n{report.night(before, after)}"]
   if not after.is_over() and turning_point(before, after) is some(news) { passages.push(news) }
