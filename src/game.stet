@@ -53,6 +53,10 @@ pub fn Game.new(plain: Region, take taken_back: Nat = Nat.zero()) -> Game {
 
 pub fn Game.introduce(self) -> Text { "{pages.welcome}\n\n{@view()}" }
 
+pub fn Game.welcome_back(self) -> Text {
+  "{pages.welcome}\n\nYou return to {@plain.name}.\n\n{@view()}"
+}
+
 pub fn Game.respond(edit self, command: Command) -> Text {
   // A legal move plays one night, against the storm's move that was shown. Nothing else does.
   spec rain = match command {

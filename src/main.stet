@@ -1,29 +1,68 @@
-// The Other Thunder, a game for the terminal. Only this module reads or prints.
+// The Other Thunder, a game for the terminal. Only this module reads, prints or saves.
 import cli
 import io
 import ./commands
 import ./game { Game }
 import ./plains { Region }
+import ./saves { BadLine }
 
 // Lead a million wildebeest to the river as the rain, while a dry storm calls them the other way.
 data Options {
-  plain: Region = :ndutu,  // ndutu is the kindest, then seronera, and grumeti is the hardest
+  plain: Region?,   // ndutu, the default, is the kindest, then seronera, and grumeti is the hardest
+  save: cli.File?,  // keep the season in FILE, and resume it if FILE exists
 }
 
-Options is cli.Cli { plain as "--plain" }
+Options is cli.Cli { plain as "--plain", save as "--save FILE" }
 
-fn play(plain: Region) {
-  var game = Game(plain), input = io.stdin()
+// The file's season is on another plain than the one that was asked for.
+data OtherPlain { saved: Region }
+
+// Returns none if there's no such file.
+fn load(file: Path, plain: Region?) -> Game? {
+  contents = io.read(file) catch io.Error { reason: :missing, .. } { return none }
+  game = saves.read(contents)
+  if plain is some(asked) and asked != game.plain { fail OtherPlain { saved: game.plain } }
+  game
+}
+
+fn save(file: Path, game: Game) { io.save(file, saves.write(game)) }
+
+fn begin(file: Path?, plain: Region?) -> Game {
+  if file is some(path) and load(path, plain) is some(resumed) {
+    Console.print(resumed.welcome_back())
+    return resumed
+  }
+
+  game = Game(plain else :ndutu)
+  if file is some(path) { save(path, game) }
   Console.print(game.introduce())
+  game
+}
+
+fn play(file: Path?, plain: Region?) {
+  var game = begin(file, plain), input = io.stdin()
   loop {
     command = if input.read_line() is some(line) { commands.parse(line) } else { :quit }
-    Console.print("\n{game.respond(command)}")
+    nights_before = game.season.nights_passed
+    var reply = game.respond(command)
+    if file is some(path) and game.season.nights_passed != nights_before {
+      save(path, game) catch _ { reply = "Your season wasn't saved.\n{reply}" }
+    }
+
+    Console.print("\n{reply}")
     if command == :quit { return }
   }
 }
 
 fn main() -> u8 {
   options = cli.read<Options>("thunder") catch e { return cli.report(e) }
-  play(options.plain) catch e { return io.report(2, "thunder: {e}") }
+  play(options.save?.path(), options.plain) catch e {
+    return io.report(2, match e {
+      BadLine(bad) => "thunder: line {bad.number} of the saved season: {bad.fault.message}"
+      OtherPlain(other) => "thunder: the saved season is on {other.saved.name}"
+      io.Error(reason) => "thunder: {reason}"
+    })
+  }
+
   0
 }

@@ -39,5 +39,9 @@ pub const help = """
     undo     take back a night, or several with undo 3. Each one is counted
     log      list the nights that stand
     board    show the plain again
+    help     show these rules again
     quit     leave
+
+  Start the game with --save FILE to keep the season there after every night and
+  every undo. Start it the same way to return to that season.
   """
