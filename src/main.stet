@@ -19,8 +19,11 @@ data OtherPlain { saved: Region }
 
 // Returns none if there's no such file.
 fn load(file: Path, plain: Region?) -> Game? {
-  contents = io.read(file) catch io.Error { reason: :missing, .. } { return none }
-  game = saves.read(contents)
+  // A pipe or a device can't keep a season, and reading one might never end.
+  found = try io.stat(file)
+  if found.kind != :file { fail io.error(file, :not_file) }
+
+  game = saves.read(io.read(file))
   if plain is some(asked) and asked != game.plain { fail OtherPlain { saved: game.plain } }
   game
 }
