@@ -7,7 +7,9 @@ const asked = "Where to? (a square, stay, try SQUARE, why, undo, help, quit)"
 const done = "The season is done. (undo, log, quit)"
 
 // A game that begins from any position, under ndutu's name.
-fn game_from(season: Season) -> Game { Game { plain: :ndutu, season, latest: Prophecy(season) } }
+pub fn game_from(season: Season) -> Game {
+  Game { plain: :ndutu, season, latest: Prophecy(season) }
+}
 
 // The rain starts by the river on the east, and the storm far away in the south-west.
 fn game_of(sizes: [(Str, Thousands)]) -> Game {

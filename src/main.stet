@@ -43,7 +43,12 @@ fn begin(file: Path?, plain: Region?) -> Game {
 }
 
 fn play(file: Path?, plain: Region?) {
-  var game = begin(file, plain), input = io.stdin()
+  var game = begin(file, plain)
+  converse(file, edit game)
+}
+
+fn converse(file: Path?, edit game: Game) {
+  var input = io.stdin()
   loop {
     command = if input.read_line() is some(line) { commands.parse(line) } else { :quit }
     nights_before = game.season.nights_passed

@@ -1,5 +1,6 @@
 // These tests run the real main on a simulated machine.
-import server/scenarios { CommandResult, read_file, run_command, write_file }
+import server/scenarios { CommandResult, HostProcess, read_file, run_command, write_file }
+import ./helpers { torn_for }
 import ./pages
 
 const new_season = "The Other Thunder 1\nplain ndutu\ntaken back 0\n"
@@ -83,5 +84,79 @@ test "a file that can't be read, or can't be begun, is refused" with scenarios {
     write_file("folder/season.txt", new_season)
     result = run_command("--save {path}", input: "stay\n")
     expect result.exit_code == 2 and result.stdout == "" and result.stderr.contains(path)
+  })
+}
+
+// Starts a game that's kept in season.txt, and waits for its first prompt.
+fn sit_down() -> HostProcess {
+  sitting = scenarios.start_command("--save season.txt")
+  scenarios.wait_for(1m, () => sitting.stdout().ends_with("quit)\n"))
+  sitting
+}
+
+// Types a line, and returns the reply.
+fn answer(sitting: HostProcess, line: Str) -> Text {
+  printed = sitting.stdout().size
+  sitting.type_text("{line}\n")
+  scenarios.wait_for(1m, () => sitting.stdout()[printed..].ends_with("quit)\n"))
+  sitting.stdout()[printed..]
+}
+
+test "a change that can't be saved stands, and the next change tries again" with scenarios {
+  set_time_limit(120s)
+  with_game(() => {
+    sitting = sit_down()
+    scenarios.set_disk_fault(:full)
+    expect answer(sitting, "f3").starts_with("\nYour season wasn't saved.\nYou rain on f3.\n")
+    expect answer(sitting, "undo 2").starts_with("\nYou can take back 1 at most.\n")
+    expect answer(sitting, "undo").starts_with("\nYour season wasn't saved.\nYou take back night 1")
+
+    scenarios.set_disk_fault(:ok)
+    expect answer(sitting, "board").starts_with("\nNight 1 of 15 ")
+    expect read_file("season.txt") == new_season
+    expect answer(sitting, "stay").starts_with("\nYou rain on e4.\n")
+    expect read_file("season.txt") == new_season.replace("0", "1") + "i3 e4\n"
+  })
+}
+
+test "two sittings on one file leave the whole season of the last to write" with scenarios {
+  set_time_limit(120s)
+  with_game(() => {
+    (first, second) = (sit_down(), sit_down())
+    first.type_text("f3\n")
+    second.type_text("e4\n")
+    scenarios.wait_for(1m, () => [first, second].all(one => one.stdout().contains("Night 2")))
+    expect read_file("season.txt") is some(file)
+      and (file == new_season + "i3 f3\n" or file == new_season + "i3 e4\n")
+
+    _ = answer(first, "undo")
+    expect read_file("season.txt") == new_season.replace("0", "1")
+  })
+}
+
+// Like main, but on the last night, where the storm's search is short enough to try every fault.
+fn play_last_night() -> u8 {
+  var last = game.game_from(torn_for(14, [("i1", 1000)], :bare))
+  converse("season.txt", edit last) catch _ { return 2 }
+  0
+}
+
+test "whatever fails, the file holds a whole season, with any change that was told" with scenarios {
+  scenarios.run(play_last_night, autostart: false, () => {
+    write_file("season.txt", new_season)
+    result = simulate(() => run_command("", input: "stay\nundo\n"))
+    scenarios.power_loss()
+
+    // The file may be ahead of the replies, but never behind one that didn't own up.
+    seasons = [new_season, new_season + "c5 c3\n", new_season.replace("0", "1")]
+    told = if result.stdout.contains("\n\nYou take back") {
+      2
+    } else if result.stdout.starts_with("\nYou rain on") {
+      1
+    } else {
+      0
+    }
+
+    expect read_file("season.txt") is some(file) and seasons[told..].has(file)
   })
 }
