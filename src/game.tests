@@ -204,3 +204,47 @@ test "the last night can be taken back, and played another way" {
   expect game.hear("undo") == "You take back night 15: c3.\n\n{board}"
   expect game.hear("c4").starts_with("You rain on c4.\n") and game.season.is_over()
 }
+
+// What a player may do. A pick is one of the rain's legal moves.
+type Step = pick(u8) | take_back(Few) | ask_why
+type Few = Int where 1 <= it <= 3
+type Steps = List<Step> where it.size <= 10
+
+// All that the game says of its position, apart from the count of nights taken back.
+fn Game.answers(edit self) -> List<Text> {
+  ["board", "why", "log", "try {name(@season.rain)}", "help"].flat_map(line => {
+    @hear(line)
+      .lines()
+      .filter(told => not told.starts_with("Nights taken back"))
+      .map(told => "{told}")
+  })
+}
+
+test "after any undos, the game answers as a fresh one would after the same moves" (steps: Steps) {
+  set_time_limit(120s)
+  fresh = game_from(torn_for(12, [("c5", 900), ("i1", 100)], :grass))
+  var game = copy fresh, standing = List<Square>(), count = 0
+  for step in steps {
+    match step {
+      :pick(choice) => {
+        moves = clouds.rain_moves(game.season.rain)
+        rain = moves[choice % moves.size]
+        if not game.season.is_over() { standing.push(rain) }
+        _ = game.hear(name(rain))
+      }
+      :take_back(nights) => {
+        if nights <= standing.size {
+          standing.truncate(standing.size - nights)
+          count += nights
+        }
+
+        _ = game.hear("undo {nights}")
+      }
+      :ask_why => _ = game.hear("why")
+    }
+  }
+
+  var replayed = fresh
+  for rain in standing { _ = replayed.hear(name(rain)) }
+  expect game.answers() == replayed.answers() and "{game.taken_back}" == "{count}"
+}

@@ -1,0 +1,73 @@
+// What a player sees of undo and the log, in the first nights on ndutu.
+import ./commands
+import ./game { Game }
+
+// Returns the game's reply to each of these lines.
+fn replies_to(lines: [Str]) -> List<Text> {
+  var game = Game(:ndutu)
+  lines.map(line => game.respond(commands.parse(line)))
+}
+
+fn prompt(square: Str) -> Text {
+  "You are over {square}. Where to? (a square, stay, try SQUARE, why, undo, help, quit)"
+}
+
+test "the log and why go by the nights that stand" {
+  set_time_limit(120s)
+  [_, board, why, _, _, log, undo, why_again, log_again] =
+    replies_to(["f3", "board", "why", "g4", "g1", "log", "undo 2", "why", "log"]) else panic("few")
+
+  expect log == """
+    The season so far, on ndutu:
+         night     storm      rain  lie down    arrive
+             1        i3        f3    57,000         0
+             2        i1        g4    60,000         0
+             3        g1        g1    71,000         0
+        in all                       188,000         0
+
+    {prompt("g1")}
+    """
+  expect undo == "You take back nights 2 to 3: g4 g1.\n\n{board}" and why_again == why
+  expect log_again == """
+    The season so far, on ndutu:
+         night     storm      rain  lie down    arrive
+             1        i3        f3    57,000         0
+        in all                        57,000         0
+    Nights taken back: 2
+
+    {prompt("f3")}
+    """
+}
+
+test "only an undo that's possible takes a night back" {
+  set_time_limit(120s)
+  replies = replies_to([
+    "board", "why", "undo", "undo 3", "stay", "undo 2", "undo 0", "undo two", "  UNDO  1 ", "why",
+  ])
+  none_played = "There is no night to take back.\n{prompt("e4")}"
+  unknown = "The herds don't know that sound.\n{prompt("e4")}"
+  expect replies[2..4] == [none_played, none_played]
+  expect replies[5..] == [
+    "You can take back 1 at most.\n{prompt("e4")}",
+    unknown,
+    unknown,
+    "You take back night 1: e4.\n\n{replies[0]}",
+    replies[1],
+  ]
+}
+
+test "a reckoning goes by the nights that stand" {
+  set_time_limit(120s)
+  replies = replies_to(["e4", "d6", "c5", "c6", "undo 3", "f3", "f5", "e5", "why"])
+  said = "Four nights ago I said one hundred and ninety-eight thousand. It was two\n   hundred and"
+  expect replies[3].contains("{said} fifty-one thousand.")
+  expect replies[4].starts_with("You take back nights 2 to 4: d6 c5 c6.\n\nNight 2 of 15 ")
+  expect replies[4..7].all(reply => not reply.contains("nights ago"))
+  expect replies[7].contains("{said} forty-five thousand.")
+  expect replies[8].contains("""
+    The line behind last night's:
+         night     storm      rain  lie down    arrive
+             4        e1        e4    26,000         0
+             5        c3        f3    11,000         0
+    """)
+}
