@@ -8,6 +8,7 @@ import ./picture { head_count }
 import ./plains { Region }
 import ./prophecy { Prophecy }
 import ./report
+import ./search
 import ./season { Season, follows, goal }
 import ./voice
 
@@ -20,6 +21,7 @@ pub type Game {
 }
   // What the storm says and does tonight was worked out from the plain as it really is.
   claim @season.is_over() or @latest.start == @season
+  claim if @season.is_over() { @earlier.last() == @latest }
   // Each night so far has left one prophecy, made from the plain as it stood, whose storm then
   // blew.
   claim every at in 0..@earlier.size {
@@ -41,6 +43,33 @@ spec fn is_rewound(before: Game, after: Game, nights: Int) -> Bool {
     and after.latest == before.earlier[kept]
     and after.season == before.earlier[kept].start
     and after.taken_back.value() == before.taken_back.value() + nights
+}
+
+// Two games with the same moves standing differ only in their counts, however they got there.
+pub proof fn only_standing_moves_matter(one: Game, other: Game) {
+  require one.plain == other.plain and one.opening() == other.opening()
+  require one.earlier.size == other.earlier.size
+  require every at in 0..one.earlier.size { one.stood(at + 1).rain == other.stood(at + 1).rain }
+
+  claim one.season == other.season and one.latest == other.latest and one.earlier == other.earlier
+
+  same_so_far(one, other, one.earlier.size)
+}
+
+// The storm always answers a plain in the same way, so the two games agree night by night.
+proof fn same_so_far(one: Game, other: Game, nights: Int) {
+  require one.opening() == other.opening() and 0 <= nights <= one.earlier.size == other.earlier.size
+  require every at in 0..nights { one.stood(at + 1).rain == other.stood(at + 1).rain }
+  decreases nights
+  claim one.stood(nights) == other.stood(nights)
+  claim every at in 0..nights { one.earlier[at] == other.earlier[at] }
+
+  if nights > 0 { same_so_far(one, other, nights - 1) }
+}
+
+// The plain after that many of the nights that stand.
+spec fn Game.stood(self, nights: Int) -> Season {
+  if 0 <= nights < @earlier.size { @earlier[nights].start } else { @season }
 }
 
 pub fn Game.new(plain: Region, take taken_back: Nat = Nat.zero()) -> Game {
@@ -79,6 +108,10 @@ pub fn Game.respond(edit self, command: Command) -> Text {
   claim if @season != old @season and command is not :undo(_) {
     @earlier == old @earlier + [old @latest] and @taken_back == old @taken_back
   }
+
+  // Whatever is typed, it's still the same season, and the count never falls.
+  claim @plain == old @plain and @opening() == (old self).opening()
+  claim @taken_back.value() >= (old @taken_back).value()
 
   match command {
     :move(_) | :stay | :preview(_) | :why if @season.is_over() =>
@@ -139,6 +172,9 @@ pub fn Game.opening(self) -> read Season {
 
 // The plain after each night that stands, with the clouds where they moved to that night.
 pub fn Game.nights(self) -> List<Season> {
+  claim result.size == @earlier.size and search.is_play(@opening(), result)
+  claim (result.last() else @opening()) == @season
+
   List.filled_by(@earlier.size, at => {
     if at + 1 < @earlier.size { @earlier[at + 1].start } else { @season }
   })

@@ -6,6 +6,9 @@ import ./game { Game }
 import ./plains { Region }
 import ./saves { BadLine }
 
+// A file is only ever replaced whole.
+claim never uses files except [files.read, io.save]
+
 // Lead a million wildebeest to the river as the rain, while a dry storm calls them the other way.
 data Options {
   plain: Region?,   // ndutu, the default, is the kindest, then seronera, and grumeti is the hardest
@@ -19,6 +22,11 @@ data OtherPlain { saved: Region }
 
 // Returns none if there's no such file.
 fn load(file: Path, plain: Region?) -> Game? {
+  claim if succeeds and result is none { io.stat returned none }
+  claim if succeeds and result is some(game) {
+    last saves.read returned saved and saved == game and (plain is none or plain == game.plain)
+  }
+
   // A pipe or a device can't keep a season, and reading one might never end.
   found = try io.stat(file)
   if found.kind != :file { fail io.error(file, :not_file) }
@@ -43,6 +51,13 @@ fn begin(file: Path?, plain: Region?) -> Game {
 }
 
 fn play(file: Path?, plain: Region?) {
+  claim if file is none {
+    io.stat never called and io.read never called and io.save never called
+  }
+
+  // Nothing is written until the file has been accepted, or found not to exist.
+  claim before io.save(_, _, _) { load returned _ }
+
   var game = begin(file, plain)
   converse(file, edit game)
 }

@@ -29,6 +29,9 @@ pub fn write(game: Game) -> Text {
 
 // Accepts just what `write` could have written, and otherwise fails with the first bad line.
 pub fn read(file: [u8]) -> Game {
+  // Game's own claims then say that each night followed the rules, with the storm's own choice.
+  claim if succeeds { result.opening() == result.plain.opening() }
+
   var lines = Lines { rest: file }
   if lines.next() != title { fail lines.bad(:no_title) }
   plain = parse_plain(lines.next()) else fail lines.bad(:no_plain)
@@ -36,6 +39,8 @@ pub fn read(file: [u8]) -> Game {
 
   var game = Game(plain, taken_back)
   while not lines.rest.is_empty() {
+    invariant game.plain == plain and game.opening() == plain.opening()
+
     (storm, rain) = parse_night(lines.next()) else fail lines.bad(:no_night)
     if game.season.is_over() { fail lines.bad(:after_the_end) }
     if storm != game.latest.storm().square { fail lines.bad(:wrong_storm) }
