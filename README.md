@@ -8,6 +8,7 @@ within fifteen nights.
     stet build
     tmp/main                     # ndutu, the kindest plain
     tmp/main --plain seronera    # harder, and grumeti is the hardest
+    tmp/main --save season.txt   # keep the season, or return to it
 
 ## How to play
 A step is one square north, south, east or west. Each night:
@@ -34,7 +35,28 @@ A herd at your heels finds only mud. Water ahead of it, or where the storm is ab
 | `stay` | let the night pass where you are |
 | `try d2` | see what the herds would do, without moving |
 | `why` | see the line of play behind the prophecy |
+| `undo`, `undo 3` | take back a night, or several |
+| `log` | list the nights that stand |
 | `board`, `help`, `quit` | see the plain, read the rules, or leave |
+
+Every night that you take back is counted, and the count is shown under the verdict and the log. The
+game waits after the ending, so you can take back the last night too.
+
+## Saving
+With `--save FILE`, the season is written at once, and again after each night and each undo. If FILE
+exists, its season resumes, even a finished one, and `--plain` isn't needed. The file has a line for
+each night that stands, with the storm's square and the rain's:
+
+    The Other Thunder 1
+    plain ndutu
+    taken back 0
+    i3 f3
+    i1 g4
+
+Resuming plays those nights again, so a long season takes a few seconds. A file in any other form,
+or with a night that couldn't have been played, is refused with its first bad line. So is a
+`--plain` that isn't the file's, with the file's plain. If a write fails during play, the game says
+so and goes on, and the next night or undo tries again.
 
 ## What's proved
 - The living, the arrived and the lost always total one million.
@@ -61,11 +83,21 @@ A herd at your heels finds only mud. Water ahead of it, or where the storm is ab
   time. That it then stays out of reach is only tested. The storm can miss a win that takes longer.
 - What the storm chooses to add to a prophecy, such as that you'll no longer have half, is true of
   its line. The words for each choice are only tested.
-- Each night that's played adds its prophecy to the earlier ones, which never change. `why` draws
-  only on tonight's and last night's, and a reckoning only on the one from four nights ago.
+- Each night that's played adds its prophecy to the earlier ones, and changes none of them. `why`
+  draws only on tonight's and last night's, and a reckoning only on the one from four nights ago.
 - The game asks for a picture of the same plain and storm that the night is then played with.
   Drawing it is only tested.
-- A move of up to three steps plays exactly one night. No other command changes the game.
+- Until the ending, a move of up to three steps plays exactly one night. An undo of no more nights
+  than stand goes back just that far, and adds them to the count. No other command changes the game,
+  and the count never falls.
+- Two games on one plain with the same moves standing have the same position and prophecies,
+  whatever was undone or resumed. That they then print the same is only tested.
+- A file that's accepted gives a season that began at its plain's opening, and in which every night
+  followed the rules, with the move that the storm chooses. That those are the file's nights, and
+  which files are accepted, is only tested.
+- Nothing is written until the file has been accepted or found not to exist, so a refused file is
+  left untouched. Without `--save`, no file is written, and no save file is read. The only way that
+  the game writes a file is `io.save`, which replaces it whole.
 
 The proofs are about calls that return. Working out a night and a search are also proved not to
 panic, short of running out of stack or memory. Printing them isn't.
@@ -73,9 +105,14 @@ panic, short of running out of stack or memory. Printing them isn't.
 ## What's only tested
 - Reading commands, and all that's printed, including who has won. Three whole games, one on each
   plain, are followed from their text alone and compared with a separate model of the rules: each
-  night's plain and `?` marks, each herd's step, the prophecy, the line that `why` shows, and the
-  reckoning. Generated plains are read back too, and every aside and remark of the storm's has an
-  example.
+  night's plain and `?` marks, each herd's step, the prophecy, the line that `why` shows, the
+  reckoning and the log. Generated plains are read back too, and every aside and remark of the
+  storm's has an example.
+- That after generated moves and undos in a season's last three nights, the game answers as a fresh
+  one does, and that a resumed season answers as it did before.
+- The file's form, and the line that a refusal names.
+- That the file holds a whole season after a kill, a power cut or a failing disk, on a simulated
+  machine, and is never behind a reply that didn't say so.
 - That a drawn plain is enough to work out tomorrow's grass, for each move that you could make.
 - That the model agrees with the rules on generated seasons, and with the four-night search in six
   positions.
