@@ -1,5 +1,11 @@
 # Notes
 
+## Open questions
+- What should a line of several moves do if one of them is out of reach, or a word isn't a move? The
+  ticket doesn't say. By rule 6 none of the line is played, not even the moves before the bad one.
+- Should a move that's left over when the season ends be judged for its reach? The ticket drops such
+  moves, so it isn't, and the nights before it stand. A word that isn't a move still spoils the line.
+
 ## Rules that must always hold
 1. The living, the arrived and the lost always total one million.
 2. Every herd takes one step toward the nearer thunder, whichever storm that is, and stands still
@@ -20,6 +26,9 @@
 12. However the program is stopped, the save file holds a whole season. A file that's refused is left
     untouched, and without `--save` no file is touched.
 13. No file gives a position that play couldn't reach.
+14. Nights played from one line leave the game, the log and the save file just as the same nights
+    would if played one at a time.
+15. A line with one move is answered with its night in full, or with just how far away its square is.
 
 ## Other rules that a player would notice
 - Nothing is random: the same moves on the same plain always get the same answers.
@@ -35,6 +44,10 @@
 - A prophecy counts all who lie down from tonight to the end of its line. It's shorter than four
   nights only if the game ends on that line. The storm owns up to each four-night one when it's
   due, even as the game ends, though it then gives the numbers with no remark.
+- The storm's words that a line of moves leaves out aren't told later. Their prophecies still count,
+  so `why` and a reckoning may speak of one that was never printed.
+- A line of moves is refused for its first move that's out of reach, and the reply names the square
+  that it was counted from.
 - A prophecy adds the first of these that holds on its line, if any: your half arrives, some drink,
   nobody lies down and the storm has another night to look again, the season runs out, or half
   is lost.
@@ -46,14 +59,15 @@
   of input quits.
 - `undo N` takes digits alone, however many. If N is more than the nights that stand, it takes back
   nothing and says how many do. A `stay` is given as its square.
-- The program leaves only on `quit` or the end of input. After the ending, any move, `stay`,
-  `try SQUARE` or `why` gets "No night is left to play.", even for a square that's out of reach.
+- The program leaves only on `quit` or the end of input. After the ending, any line of moves,
+  `try SQUARE` or `why` gets "No night is left to play." once, even for a square that's out of reach.
 - A save file has to be just as the game writes it: lower-case squares, single spaces, no leading
   zeros, no blank lines, and a bare newline after every line. Its count may be of any size.
 - A refusal names the file's first bad line, or the first that's missing. A bad file is refused for
   that, whatever `--plain` says.
-- The file is written when a season begins, and after each night and each undo, before the reply.
-  If such a later write fails, the change stands, and only the next night or undo tries again.
+- The file is written when a season begins, and once after each line that plays or takes back nights,
+  before the reply. If such a later write fails, the change stands, and only the next night or undo
+  tries again.
 - Two sittings on one file don't see each other. It holds the season of the last to write.
 - The exit code is 0 whoever wins, even if a later write failed. It's 2 for a wrong option, input
   that can't be read, or a save file that's refused, can't be read or can't be begun. It's 101 if
