@@ -2,7 +2,7 @@
 import big { Nat }
 import ./board { Square, name }
 import ./clouds
-import ./commands { Command, Count }
+import ./commands { Command, Count, Move, Moves }
 import ./pages
 import ./picture { head_count }
 import ./plains { Region }
@@ -33,6 +33,32 @@ pub type Game {
 
 spec fn led_to(prophecy: Prophecy, next: Season) -> Bool {
   follows(prophecy.start, next) and next.storm == prophecy.nights[0].storm
+}
+
+// The plain after the first `count` of these moves, if each is made on a night of its own against
+// the storm's choice, until the season ends. It's none if one of them is out of reach.
+spec fn after_moves(start: Season, moves: [Move], count: Int) -> Season? {
+  if not 0 < count <= moves.size { return start }
+  before = try after_moves(start, moves, count - 1)
+  if before.is_over() { return before }
+  rain = if moves[count - 1] is :to(square) { square } else { before.rain }
+  if board.distance(before.rain, rain) > 3 { return none }
+  before.after(Prophecy(before).storm(), rain)
+}
+
+// A night has been played for each move, or until the season ended, and the rain went where each
+// said. The prophecy that was spoken joins the earlier ones, and those don't change.
+spec fn has_played(before: Game, after: Game, moves: [Move]) -> Bool {
+  kept = before.earlier.size
+  nights = after.earlier.size - kept
+  1 <= nights <= moves.size
+    and (nights == moves.size or after.season.is_over())
+    and after.earlier[..kept + 1] == before.earlier + [before.latest]
+    and after.taken_back == before.taken_back
+    and every at in 0..nights {
+      after.stood(kept + at + 1).rain
+        == if moves[at] is :to(square) { square } else { after.stood(kept + at).rain }
+    }
 }
 
 // The game is back where it was that many nights ago, and has counted each of them.
@@ -87,26 +113,15 @@ pub fn Game.welcome_back(self) -> Text {
 }
 
 pub fn Game.respond(edit self, command: Command) -> Text {
-  // A legal move plays one night, against the storm's move that was shown. Nothing else does.
-  spec rain = match command {
-    :move(to) => some(to)
-    :stay => some(old @season.rain)
-    else => none
-  }
-
-  claim if rain is some(to)
+  // A line of legal moves plays a night for each, until the season ends. Nothing else plays one.
+  claim if command is :play(moves)
       and not (old @season).is_over()
-      and board.distance(old @season.rain, to) <= 3 {
-    follows(old @season, @season) and @season.rain == to and @season.storm == (old @latest).storm()
+      and after_moves(old @season, moves, moves.size) is some(end) {
+    @season == end and has_played(old self, self, moves)
   } else if command is :undo(nights) and nights <= (old @earlier).size {
     is_rewound(old self, self, nights)
   } else {
     identical(self, old self)
-  }
-
-  // The prophecy that was spoken joins the earlier ones, and those don't change.
-  claim if @season != old @season and command is not :undo(_) {
-    @earlier == old @earlier + [old @latest] and @taken_back == old @taken_back
   }
 
   // Whatever is typed, it's still the same season, and the count never falls.
@@ -114,11 +129,9 @@ pub fn Game.respond(edit self, command: Command) -> Text {
   claim @taken_back.value() >= (old @taken_back).value()
 
   match command {
-    :move(_) | :stay | :preview(_) | :why if @season.is_over() =>
-      "No night is left to play.\n{@prompt()}"
-    :move(to) => @refusal(to) else @pass_night(to)
-    :stay => @pass_night(@season.rain)
-    :preview(to) => @refusal(to) else @preview(to)
+    :play(_) | :preview(_) | :why if @season.is_over() => "No night is left to play.\n{@prompt()}"
+    :play(moves) => @pass_nights(moves)
+    :preview(to) => @preview(to)
     :why => @explain()
     :undo(nights) => @undo(nights)
     :log => @log()
@@ -129,15 +142,18 @@ pub fn Game.respond(edit self, command: Command) -> Text {
   }
 }
 
-fn Game.refusal(self, to: Square) -> Text? {
-  if clouds.rain_can_reach(@season.rain, to) { return none }
-  steps = board.distance(@season.rain, to)
-  "{name(to)} is {steps} steps away, and you can go {clouds.rain_reach}.\n{@prompt()}"
+// In a line of several moves, `from` may not be the square that the prompt gives, so it's named.
+fn Game.refusal(self, from: Square, to: Square, is_one_of_several: Bool = false) -> Text {
+  gap = "{name(to)} is {board.distance(from, to)} steps away"
+  limit = "and you can go {clouds.rain_reach}."
+  if not is_one_of_several { return "{gap}, {limit}\n{@prompt()}" }
+  "{gap} from {name(from)}, {limit} None of the line was played.\n{@prompt()}"
 }
 
 fn Game.preview(self, rain: Square) -> Text {
-  proved require not @season.is_over() and clouds.rain_can_reach(@season.rain, rain)
+  proved require not @season.is_over()
 
+  if not clouds.rain_can_reach(@season.rain, rain) { return @refusal(@season.rain, rain) }
   after = @season.after(@latest.storm(), rain)
   "If you rain on {name(rain)}:\n{report.night(@season, after)}\n\n{@prompt()}"
 }
@@ -152,6 +168,31 @@ pub fn Game.play(edit self, rain: Square) {
   if not after.is_over() { @latest = Prophecy(after) }
 }
 
+// A mistyped line never costs a night, so the nights are played on a copy until all are known to be
+// legal. Their reach can't be checked beforehand, since those after the ending don't count.
+fn Game.pass_nights(edit self, moves: Moves) -> Text {
+  var ahead = copy self, passages = List<Text>()
+  for move in moves {
+    if ahead.season.is_over() { break }
+    from = ahead.season.rain
+    rain = match move {
+      :to(square) => square
+      :stay => from
+    }
+
+    if not clouds.rain_can_reach(from, rain) {
+      return @refusal(from, rain, is_one_of_several: moves.size > 1)
+    }
+
+    passages.push(ahead.pass_night(rain))
+  }
+
+  self = ahead
+  passages.push(@view())
+  passages.join("\n\n")
+}
+
+// Plays one night, and tells what the herds did, with any news of half won or lost.
 fn Game.pass_night(edit self, rain: Square) -> Text {
   proved require not @season.is_over() and clouds.rain_can_reach(@season.rain, rain)
 
@@ -161,7 +202,6 @@ fn Game.pass_night(edit self, rain: Square) -> Text {
 
   var passages: List<Text> = ["You rain on {name(rain)}.\n{report.night(before, after)}"]
   if not after.is_over() and turning_point(before, after) is some(news) { passages.push(news) }
-  passages.push(@view())
   passages.join("\n\n")
 }
 

@@ -184,7 +184,7 @@ test "after the ending, no night is left to play, and the rest works as usual" {
   ending = game.hear("i7").cut_text("\n\n").1
   finished = game
 
-  for line in ["i6", "a1", "stay", "try i6", "try a1", "why"] {
+  for line in ["i6", "a1", "stay", "i6 stay a1", "try i6", "try a1", "why"] {
     expect game.hear(line) == "No night is left to play.\n{done}"
   }
 
@@ -203,6 +203,52 @@ test "the last night can be taken back, and played another way" {
   expect game.hear("stay").contains("The season is over.\n")
   expect game.hear("undo") == "You take back night 15: c3.\n\n{board}"
   expect game.hear("c4").starts_with("You rain on c4.\n") and game.season.is_over()
+}
+
+// What's told of a night before the plain is drawn.
+fn before_the_plain(reply: Str) -> Str { reply.cut_text("\n\nNight ").0 }
+
+test "a line tells its last night in full, and of the others just the herds and the news" {
+  var game = game_of([("i6", 500), ("a2", 500)]), slowly = copy game
+  [won, stayed, last] = ["i7", "stay", "g6"].map(line => slowly.hear(line)) else panic("few")
+  expect before_the_plain(won).ends_with("You have won. Bring the rest if you can.")
+  expect game.hear(" I7  Stay g6")
+    == "{before_the_plain(won)}\n\n{before_the_plain(stayed)}\n\n{last}"
+  expect game == slowly
+}
+
+test "each move of a line starts where the last one left the rain" {
+  var game = game_of([("i6", 1000)])
+  _ = game.hear("f6 c6 stay")
+  expect game.nights().map(night => name(night.rain)) == ["f6", "c6", "c6"]
+  expect game.hear("undo").starts_with("You take back night 3: c6.\n")
+}
+
+test "a line with a slip anywhere in it costs no night" {
+  var game = game_of([("i6", 1000)])
+  before = game
+  unplayed = "and you can go 3. None of the line was played."
+  for (line, reason) in [
+    ("e6", "e6 is 4 steps away, and you can go 3."),
+    ("e6 i6", "e6 is 4 steps away from i6, {unplayed}"),
+    ("f6 stay i5 a1", "i5 is 4 steps away from f6, {unplayed}"),
+    ("h6 a1", "a1 is 12 steps away from h6, {unplayed}"),
+    ("h6 moo g6", "The herds don't know that sound."),
+    ("i7 undo", "The herds don't know that sound."),
+  ] {
+    expect game.hear(line) == "{reason}\nYou are over i6. {asked}"
+    expect game == before
+  }
+}
+
+test "the moves that are left when the season ends are dropped, even those out of reach" {
+  var emptied = game_of([("i6", 1000)]), slowly = copy emptied
+  leftover = each("stay", "i6 i5", "a1")
+  expect emptied.hear("i7 {leftover}") == slowly.hear("i7") and emptied == slowly
+
+  var late = game_from(torn_for(13, [("i1", 1000)], :bare))
+  expect late.hear("stay stay {leftover}").contains("\n\nThe season is over.\n")
+  expect late.nights().size == 2
 }
 
 // What a player may do. A pick is one of the rain's legal moves.
