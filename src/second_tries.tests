@@ -1,4 +1,4 @@
-// What a player sees of undo and the log, in the first nights on ndutu.
+// What a player sees of undo, the log and a line of moves, in the first nights on ndutu.
 import ./commands
 import ./game { Game }
 
@@ -70,4 +70,30 @@ test "a reckoning goes by the nights that stand" {
              4        e1        e4    26,000         0
              5        c3        f3    11,000         0
     """)
+}
+
+test "the moves that an undo lists can be given back on one line" {
+  set_time_limit(120s)
+  [_, _, board, why, undo, line, why_again] =
+    replies_to(["f3", "g4", "board", "why", "undo 2", "f3 g4", "why"]) else panic("few")
+
+  expect undo.starts_with("You take back nights 1 to 2: f3 g4.\n") and why_again == why
+  expect line == """
+    You rain on f3.
+      h3 > i3   170,000 follow the storm        17,000 lie down
+      e2 > e3   220,000 follow you              22,000 lie down
+      b3 > c3   180,000 follow you              18,000 lie down
+      g1 > g2   140,000 follow you              they graze
+      d1 > d2   140,000 follow you
+      c2 > d2   150,000 follow you              as one herd, they graze
+
+    You rain on g4.
+      g2 > g3   140,000 follow you              14,000 lie down
+      e3 > f3   198,000 follow you              they graze
+      c3 > d3   162,000 follow you              17,000 lie down
+      i3 > i2   153,000 follow the storm        they graze
+      d2 > e2   290,000 follow you              29,000 lie down
+
+    {board}
+    """
 }
