@@ -2,6 +2,7 @@ import ./board { squares }
 import ./clouds { Storm }
 import ./helpers { at, herds_of, torn_for }
 import ./herds { Thousands }
+import ./saves
 
 const asked = "Where to? (a square, stay, try SQUARE, why, undo, help, quit)"
 const done = "The season is done. (undo, log, quit)"
@@ -293,4 +294,38 @@ test "after any undos, the game answers as a fresh one would after the same move
   var replayed = fresh
   for rain in standing { _ = replayed.hear(name(rain)) }
   expect game.answers() == replayed.answers() and "{game.taken_back}" == "{count}"
+}
+
+// A word of a line: one of the rain's legal moves, `stay`, or any square at all.
+type Word = pick(u8) | stay | anywhere(Square)
+type Words = List<Word> where 1 <= it.size <= 5
+
+test "a line does what its moves would one at a time, or nothing if one is refused" (words: Words) {
+  set_time_limit(120s)
+  fresh = game_from(torn_for(12, [("c5", 900), ("i1", 100)], :grass))
+  var slowly = copy fresh, typed = List<Text>(), replies = List<Text>()
+  for word in words {
+    moves = clouds.rain_moves(slowly.season.rain)
+    move = match word {
+      :pick(choice) => name(moves[choice % moves.size])
+      :stay => "stay"
+      :anywhere(square) => name(square)
+    }
+
+    typed.push(move)
+    if not slowly.season.is_over() { replies.push(slowly.hear(move)) }
+  }
+
+  var game = copy fresh
+  reply = game.hear(typed.join(" "))
+  if replies.first_where(told => not told.starts_with("You rain on")) is some(refusal) {
+    expect game == fresh and reply.starts_with(refusal.cut(',').0)
+    return
+  }
+
+  last = replies.size - 1
+  expect reply
+    == replies[..last].map(told => "{before_the_plain(told)}\n\n").join("") + replies[last]
+  expect game == slowly and game.answers() == slowly.answers()
+  expect saves.write(game) == saves.write(slowly)
 }

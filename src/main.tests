@@ -160,3 +160,33 @@ test "whatever fails, the file holds a whole season, with any change that was to
     expect read_file("season.txt") is some(file) and seasons[told..].has(file)
   })
 }
+
+// Like main, but with two nights left, for a line of moves.
+fn play_last_two_nights() -> u8 {
+  var late = game.game_from(torn_for(13, [("i1", 1000)], :bare))
+  converse("season.txt", edit late) catch _ { return 2 }
+  0
+}
+
+test "a line that can't be saved says so once, and all of its nights stand" with scenarios {
+  scenarios.run(play_last_two_nights, autostart: false, () => {
+    saved = run_command("", input: "stay c2\nlog\n")
+    scenarios.set_disk_fault(:full)
+    expect run_command("", input: "stay c2\nlog\n")
+      == CommandResult { ..saved, stdout: "\nYour season wasn't saved.{saved.stdout}" }
+  })
+}
+
+test "whatever fails, the file holds all of a line's nights or none" with scenarios {
+  set_time_limit(120s)
+  scenarios.run(play_last_two_nights, autostart: false, () => {
+    write_file("season.txt", new_season)
+    result = simulate(() => run_command("", input: "c2 i7\nstay c2\n"))
+    scenarios.power_loss()
+
+    // The first line is refused. Once any of the second has been told, both nights are safe.
+    file = read_file("season.txt")
+    is_told = result.stdout.contains("\n\nYou rain on c1")
+    expect file == new_season + "c3 c1\nc5 c2\n" or (file == new_season and not is_told)
+  })
+}

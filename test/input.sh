@@ -12,3 +12,12 @@ yes stay | head -n 100015 | "$PROGRAM" > out
 [ "$(grep -c '^Night' out)" = 15 ]
 [ "$(grep -c '^The dry storm wins' out)" = 1 ]
 [ "$(grep -c '^No night is left to play' out)" = 100000 ]
+
+# A line of 10 MB of moves plays the season, and drops the rest. One slip at its end spoils it all.
+yes stay | head -n 2000000 | tr '\n' ' ' > moves
+{ cat moves; echo moo; cat moves; echo; cat moves; } | "$PROGRAM" > out
+[ "$(grep -c "don't know that sound" out)" = 1 ]
+[ "$(grep -c '^You rain on' out)" = 15 ]
+[ "$(grep -c '^Night' out)" = 1 ]
+[ "$(grep -c '^The dry storm wins' out)" = 1 ]
+[ "$(grep -c '^No night is left to play' out)" = 1 ]
