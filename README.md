@@ -33,19 +33,25 @@ A herd at your heels finds only mud. Water ahead of it, or where the storm is ab
 |-|-|
 | `d2` | move to d2, and let the night pass |
 | `stay` | let the night pass where you are |
+| `f3 g4 stay g1` | play several nights, in order |
 | `try d2` | see what the herds would do, without moving |
 | `why` | see the line of play behind the prophecy |
 | `undo`, `undo 3` | take back a night, or several |
 | `log` | list the nights that stand |
 | `board`, `help`, `quit` | see the plain, read the rules, or leave |
 
+In a line of several moves, each starts where the one before left the rain. The last night is shown
+in full, and the others give just the herds' steps and any news of half won or lost. Moves that are
+left when the season ends are dropped. If any other move is out of reach, or a word isn't a move,
+none of the line is played. `undo` still counts in nights.
+
 Every night that you take back is counted, and the count is shown under the verdict and the log. The
 game waits after the ending, so you can take back the last night too.
 
 ## Saving
-With `--save FILE`, the season is written at once, and again after each night and each undo. If FILE
-exists, its season resumes, even a finished one, and `--plain` isn't needed. The file has a line for
-each night that stands, with the storm's square and the rain's:
+With `--save FILE`, the season is written at once, and again after each line of moves and each undo.
+If FILE exists, its season resumes, even a finished one, and `--plain` isn't needed. The file has a
+line for each night that stands, with the storm's square and the rain's:
 
     The Other Thunder 1
     plain ndutu

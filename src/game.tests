@@ -218,6 +218,10 @@ test "a line tells its last night in full, and of the others just the herds and 
   expect game == slowly
 }
 
+test "the help shows a line of several moves" {
+  expect game_of([("i6", 1000)]).hear("help").contains(" f3 g4 stay g1,")
+}
+
 test "each move of a line starts where the last one left the rain" {
   var game = game_of([("i6", 1000)])
   _ = game.hear("f6 c6 stay")

@@ -42,6 +42,9 @@ pub const help = """
     help     show these rules again
     quit     leave
 
+  Type several moves on one line, as in f3 g4 stay g1, to play those nights in
+  order. If one of them can't be played, none is.
+
   Start the game with --save FILE to keep the season there after every night and
   every undo. Start it the same way to return to that season.
   """
