@@ -93,11 +93,14 @@ so and goes on, and the next night or undo tries again.
   draws only on tonight's and last night's, and a reckoning only on the one from four nights ago.
 - The game asks for a picture of the same plain and storm that the night is then played with.
   Drawing it is only tested.
-- Until the ending, a move of up to three steps plays exactly one night. An undo of no more nights
-  than stand goes back just that far, and adds them to the count. No other command changes the game,
-  and the count never falls.
+- Until the ending, a move of up to three steps plays exactly one night. A line of moves plays a
+  night for each, in order, until the season ends, and reaches the position that they would one at a
+  time. If one of them is out of reach before the ending, the game is left as it was.
+- An undo of no more nights than stand goes back just that far, and adds them to the count. No
+  command but these changes the game, and the count never falls.
 - Two games on one plain with the same moves standing have the same position and prophecies,
-  whatever was undone or resumed. That they then print the same is only tested.
+  whatever was undone, resumed or typed on one line. That they then print and save the same is only
+  tested.
 - A file that's accepted gives a season that began at its plain's opening, and in which every night
   followed the rules, with the move that the storm chooses. That those are the file's nights, and
   which files are accepted, is only tested.
@@ -116,9 +119,11 @@ panic, short of running out of stack or memory. Printing them isn't.
   storm's has an example.
 - That after generated moves and undos in a season's last three nights, the game answers as a fresh
   one does, and that a resumed season answers as it did before.
+- That a line of moves is told as its nights would be one at a time, less the plains, the storm's
+  words and the prompts between them. That a word that isn't a move spoils the whole line.
 - The file's form, and the line that a refusal names.
 - That the file holds a whole season after a kill, a power cut or a failing disk, on a simulated
-  machine, and is never behind a reply that didn't say so.
+  machine, and is never behind a reply that didn't say so. It has all of a line's nights or none.
 - That a drawn plain is enough to work out tomorrow's grass, for each move that you could make.
 - That the model agrees with the rules on generated seasons, and with the four-night search in six
   positions.

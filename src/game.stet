@@ -43,7 +43,21 @@ spec fn after_moves(start: Season, moves: [Move], count: Int) -> Season? {
   if before.is_over() { return before }
   rain = if moves[count - 1] is :to(square) { square } else { before.rain }
   if board.distance(before.rain, rain) > 3 { return none }
-  before.after(Prophecy(before).storm(), rain)
+
+  // The search always gives a legal move, but a spec needs a value even for a call that doesn't
+  // return.
+  storm = (try search.best_line(before, 4).nights.first()).storm
+  if clouds.may_blow(before.storm, storm) { before.after(storm, rain) } else { none }
+}
+
+// Once the season has ended, or a move was out of reach, the later moves make no difference.
+proof fn rest_is_dropped(start: Season, moves: [Move], stop: Int, count: Int) {
+  require 0 <= stop <= count <= moves.size
+  require if after_moves(start, moves, stop) is some(season) { season.is_over() }
+  decreases count
+  claim after_moves(start, moves, count) == after_moves(start, moves, stop)
+
+  if count > stop { rest_is_dropped(start, moves, stop, count - 1) }
 }
 
 // A night has been played for each move, or until the season ended, and the rain went where each
@@ -54,6 +68,7 @@ spec fn has_played(before: Game, after: Game, moves: [Move]) -> Bool {
   1 <= nights <= moves.size
     and (nights == moves.size or after.season.is_over())
     and after.earlier[..kept + 1] == before.earlier + [before.latest]
+    and after.plain == before.plain
     and after.taken_back == before.taken_back
     and every at in 0..nights {
       after.stood(kept + at + 1).rain
@@ -124,6 +139,19 @@ pub fn Game.respond(edit self, command: Command) -> Text {
     identical(self, old self)
   }
 
+  // One move alone plays a night just if it's within reach, against the storm's move that was
+  // shown.
+  claim if command is :play([move]) and not (old @season).is_over() {
+    spec to = if move is :to(square) { square } else { old @season.rain }
+    if board.distance(old @season.rain, to) <= 3 {
+      follows(old @season, @season)
+        and @season.rain == to
+        and @season.storm == (old @latest).storm()
+    } else {
+      identical(self, old self)
+    }
+  }
+
   // Whatever is typed, it's still the same season, and the count never falls.
   claim @plain == old @plain and @opening() == (old self).opening()
   claim @taken_back.value() >= (old @taken_back).value()
@@ -171,9 +199,24 @@ pub fn Game.play(edit self, rain: Square) {
 // A mistyped line never costs a night, so the nights are played on a copy until all are known to be
 // legal. Their reach can't be checked beforehand, since those after the ending don't count.
 fn Game.pass_nights(edit self, moves: Moves) -> Text {
+  proved require not @season.is_over()
+  claim if after_moves(old @season, moves, moves.size) is some(end) {
+    @season == end and has_played(old self, self, moves)
+  } else {
+    identical(self, old self)
+  }
+
   var ahead = copy self, passages = List<Text>()
-  for move in moves {
-    if ahead.season.is_over() { break }
+  for at, move in moves {
+    invariant after_moves(@season, moves, at) == ahead.season
+    invariant ahead.earlier.size == @earlier.size + at
+    invariant if at == 0 { identical(ahead, self) } else { has_played(self, ahead, moves[..at]) }
+
+    if ahead.season.is_over() {
+      proof rest_is_dropped(@season, moves, at, moves.size)
+      break
+    }
+
     from = ahead.season.rain
     rain = match move {
       :to(square) => square
@@ -181,6 +224,7 @@ fn Game.pass_nights(edit self, moves: Moves) -> Text {
     }
 
     if not clouds.rain_can_reach(from, rain) {
+      proof rest_is_dropped(@season, moves, at + 1, moves.size)
       return @refusal(from, rain, is_one_of_several: moves.size > 1)
     }
 
