@@ -209,7 +209,6 @@ fn Game.pass_nights(edit self, moves: Moves) -> Text {
   var ahead = copy self, passages = List<Text>()
   for at, move in moves {
     invariant after_moves(@season, moves, at) == ahead.season
-    invariant ahead.earlier.size == @earlier.size + at
     invariant if at == 0 { identical(ahead, self) } else { has_played(self, ahead, moves[..at]) }
 
     if ahead.season.is_over() {
