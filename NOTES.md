@@ -4,7 +4,7 @@
 - What should a line of several moves do if one of them is out of reach, or a word isn't a move? The
   ticket doesn't say. By rule 6 none of the line is played, not even the moves before the bad one.
 - Should a move that's left over when the season ends be judged for its reach? The ticket drops such
-  moves, so it isn't, and the nights before it stand. A word that isn't a move still spoils the line.
+  moves, so it isn't, and the nights before it stand. A word that isn't a move spoils any line.
 
 ## Rules that must always hold
 1. The living, the arrived and the lost always total one million.
@@ -28,7 +28,7 @@
 13. No file gives a position that play couldn't reach.
 14. Nights played from one line leave the game, the log and the save file just as the same nights
     would if played one at a time.
-15. A line with one move is answered with its night in full, or with just how far away its square is.
+15. A line with one move is answered with its night in full, or with how far away its square is.
 
 ## Other rules that a player would notice
 - Nothing is random: the same moves on the same plain always get the same answers.
@@ -60,14 +60,14 @@
 - `undo N` takes digits alone, however many. If N is more than the nights that stand, it takes back
   nothing and says how many do. A `stay` is given as its square.
 - The program leaves only on `quit` or the end of input. After the ending, any line of moves,
-  `try SQUARE` or `why` gets "No night is left to play." once, even for a square that's out of reach.
+  `try SQUARE` or `why` gets "No night is left to play." once, even for a square out of reach.
 - A save file has to be just as the game writes it: lower-case squares, single spaces, no leading
   zeros, no blank lines, and a bare newline after every line. Its count may be of any size.
 - A refusal names the file's first bad line, or the first that's missing. A bad file is refused for
   that, whatever `--plain` says.
-- The file is written when a season begins, and once after each line that plays or takes back nights,
-  before the reply. If such a later write fails, the change stands, and only the next night or undo
-  tries again.
+- The file is written when a season begins, and once after each line that plays or takes back
+  nights, before the reply. If such a later write fails, the change stands, and only the next night
+  or undo tries again.
 - Two sittings on one file don't see each other. It holds the season of the last to write.
 - The exit code is 0 whoever wins, even if a later write failed. It's 2 for a wrong option, input
   that can't be read, or a save file that's refused, can't be read or can't be begun. It's 101 if
