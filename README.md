@@ -65,12 +65,16 @@ or with a night that couldn't have been played, is refused with its first bad li
 so and goes on, and the next night or undo tries again.
 
 ## What's proved
+These rules are proved of the game as it's held in memory. Turning what you type into moves, and
+turning the game into words, pictures and a file's text, are only tested.
+
+The herds, the grass and the clouds:
 - The living, the arrived and the lost always total one million.
 - Every herd takes one step toward the nearer thunder, or stands still if it's torn or right under
   that cloud. Nearer means by the shortest walk, and the step closes the longer gap, or goes north
   or south on a tie. Swapping the two storms changes no herd's step.
-- After a night, each square holds just those who walked to it, less a tenth if it had no grass.
-  Just those who walked into the river have arrived.
+- After a night, each square holds just those who walked to it, less a tenth (rounded up to a
+  thousand) if it had no grass. Just those who walked into the river have arrived.
 - After a night, just the rain's square and the four beside it are wet, with or without grass, and
   never the river. Grass rises just on wet squares that the rain has left, even if they were grazed
   that night, and stands until a herd eats it.
@@ -78,38 +82,45 @@ so and goes on, and the next night or undo tries again.
   first and not on the second, or where grass stood uneaten through the second.
 - The storm has just the moves given above, and always has one. It's cornered only on the four
   squares at a corner, while blowing diagonally into it. No night is played with an illegal move.
-- Every prophecy holds the line that the search returned for the plain as it stands. That line
-  follows the rules night by night, for four nights or to the end of the game, and the storm plays
-  its first move. Its counts of who lie down and who drink are that line's.
+
+The storm's search and its prophecies:
+- Every prophecy comes from the line of play that the storm's search found for the plain as it
+  stands. That line follows the rules for four nights, or to the end of the game, and the storm
+  plays its first move. The counts of who lie down and who drink are that line's.
 - Every move on that line is a best one, out of all the legal moves, by the storm's measure in
   src/minimax.stet. That measure asks first whether half can still arrive, and then counts heads and
   how near the river they are.
 - If the storm has a move that puts half out of reach within four nights, whatever you do, it plays
   such a move. Half is out of reach when too few are alive and near enough to walk to the river in
   time. That it then stays out of reach is only tested. The storm can miss a win that takes longer.
-- What the storm chooses to add to a prophecy, such as that you'll no longer have half, is true of
-  its line. The words for each choice are only tested.
-- Each night that's played adds its prophecy to the earlier ones, and changes none of them. `why`
-  draws only on tonight's and last night's, and a reckoning only on the one from four nights ago.
-- The game asks for a picture of the same plain and storm that the night is then played with.
-  Drawing it is only tested.
-- Until the ending, a move of up to three steps plays exactly one night. A line of moves plays a
-  night for each, in order, until the season ends, and reaches the position that they would one at a
-  time. If one of them is out of reach before the ending, the game is left as it was.
-- An undo of no more nights than stand goes back just that far, and adds them to the count. No
-  command but these changes the game, and the count never falls.
-- Two games on one plain with the same moves standing have the same position and prophecies,
-  whatever was undone, resumed or typed on one line. That they then print and save the same is only
-  tested.
-- A file that's accepted gives a season that began at its plain's opening, and in which every night
-  followed the rules, with the move that the storm chooses. That those are the file's nights, and
-  which files are accepted, is only tested.
-- Nothing is written until the file has been accepted or found not to exist, so a refused file is
-  left untouched. Without `--save`, no file is written, and no save file is read. The only way that
-  the game writes a file is `io.save`, which replaces it whole.
+- What the storm adds to a prophecy, such as that you'll no longer have half, is true of its line.
+- Playing a night changes no earlier prophecy. `why` uses only tonight's and last night's, and when
+  the storm says "Four nights ago I said...", it uses the one from four nights ago.
+- Each night is played with the same plain and storm that were handed over to be drawn.
 
-The proofs are about calls that return. Working out a night and a search are also proved not to
-panic, short of running out of stack or memory. Printing them isn't.
+Your moves and undos:
+- Until the ending, a move of up to three steps plays exactly one night. Several moves typed
+  together play a night each, in order, until the season ends, and reach the position that they
+  would one at a time. If one of them is out of reach before the ending, the game is left as it was.
+- `undo N` goes back exactly N nights, if that many stand, and adds N to the count of nights taken
+  back. Only moves and undos change the game.
+- No command lowers that count. That it's kept from one sitting to the next is only tested.
+- Two games on one plain with the same moves standing have the same position and prophecies,
+  whatever was undone, resumed or typed together.
+
+Your save file:
+- A file that's accepted gives a season that could have been played from a plain's opening, against
+  the storm's own moves. That it's the season that you saved, and which files are accepted, is only
+  tested.
+- Nothing is written until the file has been accepted or found not to exist, so a refused file is
+  left untouched. The file is checked only when the game starts. Whatever is put there during play
+  is overwritten by the next save, even another sitting's nights and its count.
+- Without `--save`, no file is written, and no save file is read.
+- The game writes a file only through Stet's `io.save`, which replaces it whole. That it saves after
+  your moves and undos, before it replies, is only tested.
+
+The proofs don't say that the game always finishes a reply. Working out a night and the storm's
+search are proved not to crash, short of running out of stack or memory. Printing them isn't.
 
 ## What's only tested
 - Reading commands, and all that's printed, including who has won. Three whole games, one on each
