@@ -22,7 +22,7 @@ NOTES.md or the file's form allows each of these, but each can cost a player nig
    file of plain text. Should the game refuse a second sitting, or a file that has changed?
 2. **`quit` neither retries a failed save nor mentions it.** With `--save dir/season.txt`, move
    dir away, type `f3 g4`, move it back and type `quit`. The line's reply does begin with "Your
-   season wasn't saved.", but over 40 lines follow, so that scrolls off a small terminal. The game
+   season wasn't saved.", but 38 lines follow, so that scrolls off a small terminal. The game
    exits with 0, and the file has no nights. Should `quit` try once more, and say if it can't?
 3. **A file that's cut just after its third line or a later one resumes as a shorter season,** with
    no warning. Every other cut is refused. The game never leaves such a file, but a bad copy could.
