@@ -9,6 +9,18 @@ import ./saves { BadLine }
 // A file is only ever replaced whole.
 claim never uses files except [files.read, io.save]
 
+// Every save looks at its file first, and never replaces what someone else has put there.
+claim before io.save(path, _, _) inside save {
+  io.stat(path) returned none or io.read(path) returned _
+}
+
+claim before io.save(_, _, _) {
+  last io.stat returned none or (last io.read returned held and is_own(held))
+}
+
+// This sitting resumed from these bytes, or tried to write them.
+spec fn is_own(held: [u8]) -> Bool { saves.read(held) returned _ or io.save(data: held) called }
+
 // Lead a million wildebeest to the river as the rain, while a dry storm calls them the other way.
 data Options {
   plain: Region?,   // ndutu, the default, is the kindest, then seronera, and grumeti is the hardest

@@ -1,9 +1,13 @@
 // These tests run the real main on a simulated machine.
-import server/scenarios { CommandResult, HostProcess, read_file, run_command, write_file }
+import server/scenarios {
+  CommandResult, DiskFault, HostProcess, read_file, run_command, write_file,
+}
 import ./helpers { torn_for }
 import ./pages
 
 const new_season = "The Other Thunder 1\nplain ndutu\ntaken back 0\n"
+const unsaved = "Your season wasn't saved.\n"
+const changed = "Your season wasn't saved, because its file has changed.\n"
 
 fn with_game(scene: fn()) { scenarios.run(main, autostart: false, scene) }
 
@@ -189,4 +193,91 @@ test "whatever fails, the file holds all of a line's nights or none" with scenar
     is_told = result.stdout.contains("\n\nYou rain on c1")
     expect file == new_season + "c3 c1\nc5 c2\n" or (file == new_season and not is_told)
   })
+}
+
+// What may happen to a file that two sittings share. A turn plays the last night, or takes it back.
+type Event = turn(Seat, Health) | put(Stranger) | append | remove
+type Seat = Int where 0 <= it <= 1
+type Events = List<Event> where it.size <= 12
+
+// How the disk treats a save. A write can fail with its file in place, as the folder is synced.
+table Health | fault: DiskFault | lands: Bool {
+  sound      | :ok              | true
+  full       | :full            | false
+  fails_late | :error_after(1)  | true
+  unreadable | :ok              | false
+}
+
+// Another program may put back an old season, or the very one that a sitting failed to write.
+table Stranger | text: Str {
+  empty        | ""
+  list         | "shopping\n"
+  unplayed     | new_season
+  played       | "The Other Thunder 1\nplain ndutu\ntaken back 0\nc5 c3\n"
+}
+
+// A sitting, and a model of what it should save.
+data Player {
+  sitting: HostProcess,
+  has_played: Bool = false,
+  taken_back: Int = 0,
+  last_in_file: Text = new_season,  // what it last read from the file or wrote to it
+}
+
+// `file` is what the file should hold. Returns the warning that the player should get.
+fn Player.model_save(edit self, edit file: Text?, health: Health) -> Text {
+  if health == :unreadable { return unsaved }
+  if file is some(held) and held != @last_in_file { return changed }
+  if health.lands {
+    @last_in_file = new_season.replace("0", "{@taken_back}")
+      + if @has_played { "c5 c3\n" } else { "" }
+    file = @last_in_file
+  }
+
+  if health == :sound { "" } else { unsaved }
+}
+
+fn Player.take_turn(edit self, edit file: Text?, health: Health) {
+  (line, told) = if @has_played { ("undo", "You take back") } else { ("stay", "You rain on") }
+  if @has_played { @taken_back += 1 }
+  @has_played = not @has_played
+
+  warning = @model_save(edit file, health)
+  set_health(health)
+  expect answer(@sitting, line).starts_with("\n{warning}{told}")
+}
+
+fn set_health(health: Health) {
+  scenarios.set_disk_fault(health.fault, optional: true)
+  scenarios.main_host().edit_disk(disk => {
+    disk.denied = if health == :unreadable { ["season.txt"] } else { [] }
+  })
+}
+
+fn put(text: Str) -> Text {
+  write_file("season.txt", text)
+  text
+}
+
+fn check_saving(events: [Event]) {
+  scenarios.run(play_last_night, autostart: false, () => {
+    var file: Text? = put(new_season)
+    var players = List.filled_by(2, _ => Player { sitting: scenarios.start_command("") })
+    for event in events {
+      match event {
+        :turn(seat, health) => players[seat].take_turn(edit file, health)
+        :put(stranger) => file = put(stranger.text)
+        :append => file = put("{file else ""}\n")
+        :remove => if file.take() is not none { scenarios.remove_file("season.txt") }
+      }
+
+      set_health(:sound)
+      expect read_file("season.txt") == file
+    }
+  })
+}
+
+test "a save replaces just what its sitting last read or wrote" (events: Events) with scenarios {
+  set_time_limit(120s)
+  check_saving(events)
 }
