@@ -61,8 +61,14 @@ line for each night that stands, with the storm's square and the rain's:
 
 Resuming plays those nights again, so a long season takes a few seconds. A file in any other form,
 or with a night that couldn't have been played, is refused with its first bad line. So is a
-`--plain` that isn't the file's, with the file's plain. If a write fails during play, the game says
-so and goes on, and the next night or undo tries again.
+`--plain` that isn't the file's, with the file's plain. But a file that's cut just after its third
+line, or a later one, resumes as a shorter season.
+
+A save replaces the file only if it holds just what this sitting last read from it or wrote to it,
+and writes afresh one that's gone. If it has changed, can't be read or is no longer an ordinary file,
+it's left alone. Then, or if the write fails, the game says so and goes on, and the next night or
+undo tries again. The look and the write are two steps, so of two sittings that save at the same
+instant, one may still overwrite the other with no warning.
 
 ## What's proved
 These rules are proved of the game as it's held in memory. Turning what you type into moves, and
@@ -113,8 +119,10 @@ Your save file:
   the storm's own moves. That it's the season that you saved, and which files are accepted, is only
   tested.
 - Nothing is written until the file has been accepted or found not to exist, so a refused file is
-  left untouched. The file is checked only when the game starts. Whatever is put there during play
-  is overwritten by the next save, even another sitting's nights and its count.
+  left untouched.
+- Every save looks at the file first. It writes only if it finds none, or finds a season that this
+  sitting resumed from or tried to write. That it has to be the latest of those, and that the save
+  then goes ahead, is only tested.
 - Without `--save`, no file is written, and no save file is read.
 - The game writes a file only through Stet's `io.save`, which replaces it whole. That it saves after
   your moves and undos, before it replies, is only tested.
@@ -135,6 +143,8 @@ search are proved not to crash, short of running out of stack or memory. Printin
 - The file's form, and the line that a refusal names.
 - That the file holds a whole season after a kill, a power cut or a failing disk, on a simulated
   machine, and is never behind a reply that didn't say so. It has all of a line's nights or none.
+- Which saves are refused, and with which warning, against a model of two sittings, another
+  program's edits and a failing disk. That a sitting's own failed write isn't taken for a change.
 - That a drawn plain is enough to work out tomorrow's grass, for each move that you could make.
 - That the model agrees with the rules on generated seasons, and with the four-night search in six
   positions.

@@ -1,6 +1,7 @@
 // The Other Thunder, a game for the terminal. Only this module reads, prints or saves.
 import cli
 import io
+import system
 import ./commands
 import ./game { Game }
 import ./plains { Region }
@@ -10,7 +11,7 @@ import ./saves { BadLine }
 claim never uses files except [files.read, io.save]
 
 // Every save looks at its file first, and never replaces what someone else has put there.
-claim before io.save(path, _, _) inside save {
+claim before io.save(path, _, _) inside SaveFile.save {
   io.stat(path) returned none or io.read(path) returned _
 }
 
@@ -32,61 +33,132 @@ Options is cli.Cli { plain as "--plain", save as "--save FILE" }
 // The file's season is on another plain than the one that was asked for.
 data OtherPlain { saved: Region }
 
+type SaveFile {
+  path: Path,
+  // What this sitting last read from the file or wrote to it. There are several only if there's no
+  // telling whether a failed write took effect.
+  own: List<List<u8>> = [],
+}
+
+// Nobody else's text has come to count as this sitting's.
+spec fn has_gained_only_own(before: SaveFile?, now: SaveFile?) -> Bool {
+  if now is some(kept) {
+    before is some(earlier) and every text in kept.own { earlier.own.has(text) or is_own(text) }
+  }
+}
+
 // Returns none if there's no such file.
-fn load(file: Path, plain: Region?) -> Game? {
+fn contents(path: Path, max_bytes: Int = system.no_limit) -> List<u8>? {
+  // A pipe or a device can't keep a season, and reading one might never end.
+  found = try io.stat(path)
+  if found.kind != :file { fail io.error(path, :not_file) }
+  io.read(path, max_bytes)
+}
+
+// Returns the one that the file holds, or none if it's gone. Anything else fails with `changed`.
+fn find_held(path: Path, expected: [List<u8>]) -> List<u8>? {
+  longest = expected.map(text => text.size).max() else 0
+  found = contents(path, longest) catch io.Error { reason: :too_large, .. } {
+    fail io.error(path, :changed)
+  }
+
+  if found is some(held) and not expected.has(held) { fail io.error(path, :changed) }
+  found
+}
+
+// Returns none if there's no such file.
+fn SaveFile.load(edit self, plain: Region?) -> Game? {
   claim if succeeds and result is none { io.stat returned none }
   claim if succeeds and result is some(game) {
     last saves.read returned saved and saved == game and (plain is none or plain == game.plain)
   }
 
-  // A pipe or a device can't keep a season, and reading one might never end.
-  found = try io.stat(file)
-  if found.kind != :file { fail io.error(file, :not_file) }
-
-  game = saves.read(io.read(file))
+  held = try contents(@path)
+  game = saves.read(held)
   if plain is some(asked) and asked != game.plain { fail OtherPlain { saved: game.plain } }
+  @own = [held]
   game
 }
 
-fn save(file: Path, game: Game) { io.save(file, saves.write(game)) }
-
-fn begin(file: Path?, plain: Region?) -> Game {
-  if file is some(path) and load(path, plain) is some(resumed) {
-    Console.print(resumed.welcome_back())
-    return resumed
+// Fails with `changed` if someone else has written the file.
+fn SaveFile.save(edit self, game: Game) {
+  text = saves.write(game).into_bytes()
+  if find_held(@path, @own) is some(held) { @own = [held] }
+  io.save(@path, text) catch e {
+    @recall_failed_write(text)
+    fail e
   }
 
-  game = Game(plain else :ndutu)
-  if file is some(path) { save(path, game) }
-  Console.print(game.introduce())
-  game
+  @own = [text]
 }
 
-fn play(file: Path?, plain: Region?) {
-  claim if file is none {
+// A write can fail after its file is in place. This looks at once, since later on the same text
+// could be another game's.
+fn SaveFile.recall_failed_write(edit self, text: List<u8>) {
+  found = find_held(@path, [text]) catch e {
+    if e.reason != :changed { @own.push(text) }
+    return
+  }
+
+  if found is not none { @own = [text] }
+}
+
+fn begin(edit file: SaveFile?, plain: Region?) -> Game {
+  loop {
+    invariant has_gained_only_own(old file, file)
+
+    if edit file is some(kept) and kept.load(plain) is some(resumed) {
+      Console.print(resumed.welcome_back())
+      return resumed
+    }
+
+    game = Game(plain else :ndutu)
+    if edit file is some(kept) {
+      // A file that has appeared during the storm's first search is loaded like any other.
+      kept.save(game) catch io.Error { reason: :changed, .. } { continue }
+    }
+
+    Console.print(game.introduce())
+    return game
+  }
+}
+
+fn play(path: Path?, plain: Region?) {
+  claim if path is none {
     io.stat never called and io.read never called and io.save never called
   }
 
   // Nothing is written until the file has been accepted, or found not to exist.
-  claim before io.save(_, _, _) { load returned _ }
+  claim before io.save(_, _, _) { SaveFile.load returned _ }
 
-  var game = begin(file, plain)
-  converse(file, edit game)
+  var file = path.map(named => SaveFile { path: named })
+  var game = begin(edit file, plain)
+  converse(edit file, edit game)
 }
 
-fn converse(file: Path?, edit game: Game) {
+fn converse(edit file: SaveFile?, edit game: Game) {
   var input = io.stdin()
   loop {
+    invariant has_gained_only_own(old file, file)
+
     command = if input.read_line() is some(line) { commands.parse(line) } else { :quit }
     nights_before = game.season.nights_passed
     var reply = game.respond(command)
-    if file is some(path) and game.season.nights_passed != nights_before {
-      save(path, game) catch _ { reply = "Your season wasn't saved.\n{reply}" }
+    if edit file is some(kept) and game.season.nights_passed != nights_before {
+      kept.save(game) catch e { reply = "{warning(e)}\n{reply}" }
     }
 
     Console.print("\n{reply}")
     if command == :quit { return }
   }
+}
+
+fn warning(failure: io.Error) -> Str {
+  if failure.reason == :changed {
+    return "Your season wasn't saved, because its file has changed."
+  }
+
+  "Your season wasn't saved."
 }
 
 fn main() -> u8 {

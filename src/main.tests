@@ -1,4 +1,6 @@
 // These tests run the real main on a simulated machine.
+import file_details
+import sim
 import server/scenarios {
   CommandResult, DiskFault, HostProcess, read_file, run_command, write_file,
 }
@@ -123,27 +125,46 @@ test "a change that can't be saved stands, and the next change tries again" with
   })
 }
 
-test "two sittings on one file leave the whole season of the last to write" with scenarios {
+test "two saves at the same instant leave one whole season, which is then safe" with scenarios {
   set_time_limit(120s)
   with_game(() => {
     (first, second) = (sit_down(), sit_down())
     first.type_text("f3\n")
     second.type_text("e4\n")
     scenarios.wait_for(1m, () => [first, second].all(one => one.stdout().contains("Night 2")))
-    expect read_file("season.txt") is some(file)
-      and (file == new_season + "i3 f3\n" or file == new_season + "i3 e4\n")
+    file = read_file("season.txt")
+    expect file == new_season + "i3 f3\n" or file == new_season + "i3 e4\n"
 
-    _ = answer(first, "undo")
+    (keeper, other) = if file == new_season + "i3 f3\n" { (first, second) } else { (second, first) }
+    expect answer(other, "undo").starts_with("\n{changed}You take back")
+    expect read_file("season.txt") == file
+    expect answer(keeper, "undo").starts_with("\nYou take back")
     expect read_file("season.txt") == new_season.replace("0", "1")
   })
 }
 
-// Like main, but on the last night, where the storm's search is short enough to try every fault.
-fn play_last_night() -> u8 {
-  var last = game.game_from(torn_for(14, [("i1", 1000)], :bare))
-  converse("season.txt", edit last) catch _ { return 2 }
+test "a file that appears as a season begins is resumed or refused, not replaced" with scenarios {
+  set_time_limit(120s)
+  (file, exit_code) = each((new_season.replace("0", "7"), 0), ("shopping\n", 2))
+  with_game(() => {
+    // The first operation finds that there's no file.
+    (result, _) =
+      sim.pause_at_file_operation(2, 1m, () => run_command("--save season.txt"), _ => put(file))
+    expect read_file("season.txt") == file and result.exit_code == exit_code
+    expect result == run_command("--save season.txt")
+  })
+}
+
+// Like main after it has read a new season from season.txt, but with fewer nights left to play.
+fn play_after(nights: Int) -> u8 {
+  var late = game.game_from(torn_for(nights, [("i1", 1000)], :bare))
+  var file: SaveFile? = SaveFile { path: "season.txt", own: [copy new_season.bytes] }
+  converse(edit file, edit late) catch _ { return 2 }
   0
 }
+
+// On the last night, the storm's search is short enough to try every fault.
+fn play_last_night() -> u8 { play_after(14) }
 
 test "whatever fails, the file holds a whole season, with any change that was told" with scenarios {
   scenarios.run(play_last_night, autostart: false, () => {
@@ -165,16 +186,13 @@ test "whatever fails, the file holds a whole season, with any change that was to
   })
 }
 
-// Like main, but with two nights left, for a line of moves.
-fn play_last_two_nights() -> u8 {
-  var late = game.game_from(torn_for(13, [("i1", 1000)], :bare))
-  converse("season.txt", edit late) catch _ { return 2 }
-  0
-}
+// A line of moves needs two nights.
+fn play_last_two_nights() -> u8 { play_after(13) }
 
 test "a line that can't be saved says so once, and all of its nights stand" with scenarios {
   scenarios.run(play_last_two_nights, autostart: false, () => {
     saved = run_command("", input: "stay c2\nlog\n")
+    write_file("season.txt", new_season)
     scenarios.set_disk_fault(:full)
     expect run_command("", input: "stay c2\nlog\n")
       == CommandResult { ..saved, stdout: "\nYour season wasn't saved.{saved.stdout}" }
@@ -280,4 +298,54 @@ fn check_saving(events: [Event]) {
 test "a save replaces just what its sitting last read or wrote" (events: Events) with scenarios {
   set_time_limit(120s)
   check_saving(events)
+}
+
+test "an added line is a change, even on a full disk" with scenarios {
+  check_saving([:append, :turn(0, :full)])
+}
+
+test "each save looks again, so a file that's put back is saved to" with scenarios {
+  check_saving([:put(:list), :turn(0, :sound), :turn(0, :sound), :put(:unplayed), :turn(0, :sound)])
+}
+
+test "a file that was away during a failed write hasn't changed" with scenarios {
+  check_saving([:remove, :turn(0, :full), :put(:unplayed), :turn(0, :sound)])
+}
+
+test "a failed write that took effect is what the sitting last wrote" with scenarios {
+  check_saving([:turn(0, :fails_late), :put(each(Stranger.all)), :turn(0, :sound)])
+}
+
+test "another game's night is left alone, though this one failed to write the same" with scenarios {
+  check_saving([:turn(0, :full), :turn(1, :sound), :turn(0, :sound)])
+}
+
+test "a failed write never counts as a change, even if the disk fails again at once"
+    with scenarios {
+  set_time_limit(120s)
+  (before, failures) = (each(0..=30), each(1..=4))
+  scenarios.run(play_last_night, autostart: false, () => {
+    write_file("season.txt", new_season)
+    sitting = scenarios.start_command("")
+    host = scenarios.main_host()
+    host.edit_disk(disk => { disk.failing_calls = [before] + List.filled(failures - 1, 0) })
+    reply = answer(sitting, "stay")
+    if before == 30 { expect reply.starts_with("\nYou rain on") }  // So no call was left out.
+
+    host.edit_disk(disk => { disk.failing_calls = [] })
+    expect answer(sitting, "undo").starts_with("\nYou take back")
+    expect read_file("season.txt") == new_season.replace("0", "1")
+  })
+}
+
+test "a file that can be written but not read is left alone" with scenarios {
+  file = each(new_season, new_season.repeat(2))
+  scenarios.run(play_last_night, autostart: false, () => {
+    write_file("season.txt", file)
+    host = scenarios.main_host()
+    host.run_function(() => file_details.chmod("season.txt", 0o200))
+    expect run_command("", input: "stay\n").stdout.starts_with("\n{unsaved}You rain on")
+    host.run_function(() => file_details.chmod("season.txt", 0o600))
+    expect read_file("season.txt") == file
+  })
 }
