@@ -9,7 +9,8 @@ sit_down $second season.txt
 say $first 'f3 g4 g1' 'You rain on f3.'
 say $first undo 'You take back night 3: g1.'
 say $second stay "$changed" 'You rain on e4.'
-leave $second 0
+say $second quit "$changed" 'The rain moves off.'
+leave $second 2
 holds season.txt 1 'i3 f3' 'i1 g4'
 say $first undo 'You take back night 2: g4.'
 holds season.txt 2 'i3 f3'
