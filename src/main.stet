@@ -136,7 +136,20 @@ fn play(path: Path?, plain: Region?) {
   converse(edit file, edit game)
 }
 
+// The latest save worked and was of the game as it stands, or there's been nothing to save.
+spec fn is_saved(first: Game, now: Game) -> Bool {
+  (SaveFile.save never called and identical(now, first))
+    or (last SaveFile.save(_, saved) returned _ and identical(saved, now))
+}
+
+spec fn is_warning(reply: Str) -> Bool { reply.starts_with("\nYour season wasn't saved") }
+
 fn converse(edit file: SaveFile?, edit game: Game) {
+  // Whoever leaves has had their latest night or undo saved, or is told that it wasn't.
+  claim if succeeds and (old file) is not none {
+    is_saved(old game, game) or (last Console.print(farewell) returned _ and is_warning(farewell))
+  }
+
   var input = io.stdin()
   loop {
     invariant has_gained_only_own(old file, file)

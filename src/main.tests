@@ -234,12 +234,16 @@ table Stranger | text: Str {
   played       | "The Other Thunder 1\nplain ndutu\ntaken back 0\nc5 c3\n"
 }
 
+// How both sittings leave, one after the other, once the events are over.
+data Parting { types_quit: Bool = true, health: Health = :sound }
+
 // A sitting, and a model of what it should save.
 data Player {
   sitting: HostProcess,
   has_played: Bool = false,
   taken_back: Int = 0,
   last_in_file: Text = new_season,  // what it last read from the file or wrote to it
+  is_saved: Bool = true,
 }
 
 // `file` is what the file should hold. Returns the warning that the player should get.
@@ -261,8 +265,21 @@ fn Player.take_turn(edit self, edit file: Text?, health: Health) {
   @has_played = not @has_played
 
   warning = @model_save(edit file, health)
+  @is_saved = warning == ""
   set_health(health)
   expect answer(@sitting, line).starts_with("\n{warning}{told}")
+  set_health(:sound)
+}
+
+fn Player.leave(edit self, edit file: Text?, parting: Parting) {
+  warning = if @is_saved { "" } else { @model_save(edit file, parting.health) }
+  set_health(parting.health)
+  printed = @sitting.stdout().size
+  if parting.types_quit { @sitting.type_text("quit\n") } else { @sitting.close_input() }
+
+  expect @sitting.wait_for_exit(1m) == if warning == "" { 0 } else { 2 }
+  expect @sitting.stdout()[printed..].starts_with("\n{warning}The rain moves off.\n")
+  set_health(:sound)
 }
 
 fn set_health(health: Health) {
@@ -277,7 +294,7 @@ fn put(text: Str) -> Text {
   text
 }
 
-fn check_saving(events: [Event]) {
+fn check_saving(events: [Event], parting: Parting = Parting {}) {
   scenarios.run(play_last_night, autostart: false, () => {
     var file: Text? = put(new_season)
     var players = List.filled_by(2, _ => Player { sitting: scenarios.start_command("") })
@@ -289,7 +306,11 @@ fn check_saving(events: [Event]) {
         :remove => if file.take() is not none { scenarios.remove_file("season.txt") }
       }
 
-      set_health(:sound)
+      expect read_file("season.txt") == file
+    }
+
+    for edit player in players {
+      player.leave(edit file, parting)
       expect read_file("season.txt") == file
     }
   })
@@ -298,6 +319,16 @@ fn check_saving(events: [Event]) {
 test "a save replaces just what its sitting last read or wrote" (events: Events) with scenarios {
   set_time_limit(120s)
   check_saving(events)
+}
+
+test "leaving saves what's unsaved, or says so" (events: Events, parting: Parting) with scenarios {
+  set_time_limit(120s)
+  check_saving(events, parting)
+}
+
+test "leaving after a failed save tries once more, whatever the disk does" with scenarios {
+  parting = Parting { types_quit: each(true, false), health: each(Health.all) }
+  check_saving([:turn(0, each(:full, :fails_late, :unreadable))], parting)
 }
 
 test "an added line is a change, even on a full disk" with scenarios {
