@@ -30,6 +30,8 @@
     would if played one at a time.
 15. A line with one move is answered with its night in full, or with how far away its square is.
 16. A save never replaces something that another game or program had already put in the file.
+17. When you quit, either your latest night or undo has been saved, or the farewell says that it
+    wasn't.
 
 ## Other rules that a player would notice
 - Nothing is random: the same moves on the same plain always get the same answers.
@@ -67,11 +69,11 @@
 - A refusal names the file's first bad line, or the first that's missing. A bad file is refused for
   that, whatever `--plain` says.
 - The file is written when a season begins, and once after each line that plays or takes back
-  nights, before the reply. If such a later write fails, the change stands, and only the next night
-  or undo tries again.
+  nights, before the reply. If such a later write fails, the change stands, and only the next night,
+  undo, `quit` or end of input tries again. A signal, or input or output that fails, doesn't.
 - A save judges the file by its bytes alone. Another game's write is a change even if it's the very
   season that this one would write. A file that appears before a new season's first write is resumed
   or refused, as if it had been there from the start.
-- The exit code is 0 whoever wins, even if a later write failed. It's 2 for a wrong option, input
-  that can't be read, or a save file that's refused, can't be read or can't be begun. It's 101 if
-  output can't be written, and 141 if its pipe closes.
+- The exit code is 0 whoever wins. It's 2 for a wrong option, input that can't be read, a season
+  that's left unsaved, or a save file that's refused, can't be read or can't be begun as the game
+  starts. It's 101 if output can't be written, and 141 if its pipe closes.

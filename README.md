@@ -70,6 +70,10 @@ it's left alone. Then, or if the write fails, the game says so and goes on, and 
 undo tries again. The look and the write are two steps, so of two sittings that save at the same
 instant, one may still overwrite the other with no warning.
 
+If the latest save failed or was refused, `quit` and the end of input try once more. If that doesn't
+work either, the farewell begins with the warning, and the exit code is 2. With nothing unsaved,
+leaving touches no file. Ctrl-C never saves.
+
 ## What's proved
 These rules are proved of the game as it's held in memory. Turning what you type into moves, and
 turning the game into words, pictures and a file's text, are only tested.
@@ -123,6 +127,8 @@ Your save file:
 - Every save looks at the file first. It writes only if it finds none, or finds a season that this
   sitting resumed from or tried to write. That it has to be the latest of those, and that the save
   then goes ahead, is only tested.
+- When you leave a game with `--save`, by `quit` or the end of input, either any nights and undos
+  have been saved, or the farewell begins "Your season wasn't saved".
 - Without `--save`, no file is written, and no save file is read.
 - The game writes a file only through Stet's `io.save`, which replaces it whole. That it saves after
   your moves and undos, before it replies, is only tested.
@@ -145,6 +151,7 @@ search are proved not to crash, short of running out of stack or memory. Printin
   machine, and is never behind a reply that didn't say so. It has all of a line's nights or none.
 - Which saves are refused, and with which warning, against a model of two sittings, another
   program's edits and a failing disk. That a sitting's own failed write isn't taken for a change.
+- That leaving tries once more just if something is unsaved, and the program's exit code.
 - That a drawn plain is enough to work out tomorrow's grass, for each move that you could make.
 - That the model agrees with the rules on generated seasons, and with the four-night search in six
   positions.

@@ -82,6 +82,10 @@ fn SaveFile.load(edit self, plain: Region?) -> Game? {
 
 // Fails with `changed` if someone else has written the file.
 fn SaveFile.save(edit self, game: Game) {
+  claim if succeeds {
+    last io.save(_, written) returned _ and written == saves.write(game).bytes
+  }
+
   text = saves.write(game).into_bytes()
   if find_held(@path, @own) is some(held) { @own = [held] }
   io.save(@path, text) catch e {
@@ -123,7 +127,7 @@ fn begin(edit file: SaveFile?, plain: Region?) -> Game {
   }
 }
 
-fn play(path: Path?, plain: Region?) {
+fn play(path: Path?, plain: Region?) -> u8 {
   claim if path is none {
     io.stat never called and io.read never called and io.save never called
   }
@@ -144,25 +148,38 @@ spec fn is_saved(first: Game, now: Game) -> Bool {
 
 spec fn is_warning(reply: Str) -> Bool { reply.starts_with("\nYour season wasn't saved") }
 
-fn converse(edit file: SaveFile?, edit game: Game) {
+// Returns the exit code.
+fn converse(edit file: SaveFile?, edit game: Game) -> u8 {
   // Whoever leaves has had their latest night or undo saved, or is told that it wasn't.
   claim if succeeds and (old file) is not none {
     is_saved(old game, game) or (last Console.print(farewell) returned _ and is_warning(farewell))
   }
 
-  var input = io.stdin()
+  claim if succeeds and (old file) is not none { is_saved(old game, game) or result == 2 }
+
+  var input = io.stdin(), is_unsaved = false
   loop {
     invariant has_gained_only_own(old file, file)
+    invariant if (old file) is not none {
+      file is not none and (is_unsaved or is_saved(old game, game))
+    }
 
     command = if input.read_line() is some(line) { commands.parse(line) } else { :quit }
     nights_before = game.season.nights_passed
     var reply = game.respond(command)
-    if edit file is some(kept) and game.season.nights_passed != nights_before {
-      kept.save(game) catch e { reply = "{warning(e)}\n{reply}" }
+    needs_saving = game.season.nights_passed != nights_before or (command == :quit and is_unsaved)
+    if needs_saving and edit file is some(kept) {
+      is_unsaved = false
+      kept.save(game) catch e {
+        is_unsaved = true
+        reply = "{warning(e)}\n{reply}"
+      }
     }
 
     Console.print("\n{reply}")
-    if command == :quit { return }
+    if command == :quit {
+      return if is_unsaved { 2 } else { 0 }
+    }
   }
 }
 
@@ -183,6 +200,4 @@ fn main() -> u8 {
       io.Error(reason) => "thunder: {reason}"
     })
   }
-
-  0
 }

@@ -159,8 +159,7 @@ test "a file that appears as a season begins is resumed or refused, not replaced
 fn play_after(nights: Int) -> u8 {
   var late = game.game_from(torn_for(nights, [("i1", 1000)], :bare))
   var file: SaveFile? = SaveFile { path: "season.txt", own: [copy new_season.bytes] }
-  converse(edit file, edit late) catch _ { return 2 }
-  0
+  converse(edit file, edit late) catch _ { 2 }
 }
 
 // On the last night, the storm's search is short enough to try every fault.
@@ -174,7 +173,8 @@ test "whatever fails, the file holds a whole season, with any change that was to
 
     // The file may be ahead of the replies, but never behind one that didn't own up.
     seasons = [new_season, new_season + "c5 c3\n", new_season.replace("0", "1")]
-    told = if result.stdout.contains("\n\nYou take back") {
+    has_left_quietly = result.stdout.contains("\n\nThe rain moves off")
+    told = if result.stdout.contains("\n\nYou take back") or has_left_quietly {
       2
     } else if result.stdout.starts_with("\nYou rain on") {
       1
@@ -194,8 +194,9 @@ test "a line that can't be saved says so once, and all of its nights stand" with
     saved = run_command("", input: "stay c2\nlog\n")
     write_file("season.txt", new_season)
     scenarios.set_disk_fault(:full)
+    told = saved.stdout.replace("The rain moves off.", "{unsaved}The rain moves off.")
     expect run_command("", input: "stay c2\nlog\n")
-      == CommandResult { ..saved, stdout: "\nYour season wasn't saved.{saved.stdout}" }
+      == CommandResult { exit_code: 2, stdout: "\nYour season wasn't saved.{told}" }
   })
 }
 
