@@ -67,7 +67,7 @@ You rain on d4.
 You rain on d4.
 You rain on d4.
 You rain on d4.
-Fewer than half are left. You can't win now, but you can still bring some home.
+Fewer than half are left. You can't win now. Bring some home if you can.
 You rain on d4.
 Night 10 of 15     Living 413,000   Arrived 0   Lost 587,000
 You are over d4.
