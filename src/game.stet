@@ -368,6 +368,17 @@ fn Game.prompt(self) -> Text {
 }
 
 fn turning_point(before: Season, after: Season) -> Str? {
+  // The news of half lost says that no herd can arrive just when all are too far, and never
+  // promises.
+  claim if before.lost <= 500 < after.lost {
+    result
+      == if season.is_too_late(after) {
+        "Fewer than half are left. You can't win now, and no herd can arrive in time."
+      } else {
+        "Fewer than half are left. You can't win now. Bring some home if you can."
+      }
+  }
+
   if after.is_won() and not before.is_won() {
     return "Half the million has reached the river. You have won. Bring the rest if you can."
   }

@@ -2,7 +2,9 @@ import ./board { squares }
 import ./clouds { Storm }
 import ./helpers { at, herds_of, torn_for }
 import ./herds { Thousands }
+import ./model { Model }
 import ./saves
+import ./grass
 
 const asked = "Where to? (a square, stay, try SQUARE, why, undo, help, quit)"
 const done = "The season is done. (undo, log, quit)"
@@ -109,6 +111,38 @@ test "the player is told once when fewer than half are left" {
   for _ in 0..6 { expect not game.hear("stay").contains("You can't win now") }
   expect game.hear("stay").contains("You can't win now")
   expect not game.hear("stay").contains("You can't win now")
+}
+
+// Any square but the river's.
+type Ashore = Int where 0 <= it < 54
+
+test "half lost is told once, and truly" (
+  homes: [Ashore; 2],
+  is_grassy: Bool,
+  choices: [(u8, u8); 15],
+) {
+  var sizes: herds.Herds = [0; squares]
+  for home in homes { sizes[home] += 500 }
+
+  ground: grass.Ground = if is_grassy { :grass } else { :bare }
+  var before =
+    Season.new(sizes, [ground; squares], at("e1"), Storm { square: at("a1"), heading: :east })
+  for (storm_choice, rain_choice) in choices {
+    (storms, rains) = (before.storm.moves(), clouds.rain_moves(before.rain))
+    after = before.after(storms[storm_choice % storms.size], rains[rain_choice % rains.size])
+    if after.is_over() { break }
+
+    told = turning_point(before, after)?.strip_prefix("Fewer than half are left. You can't win now")
+    if not before.lost <= 500 < after.lost {
+      expect told is none
+    } else if Model(after).in_reach() == after.arrived {
+      expect told == ", and no herd can arrive in time."
+    } else {
+      expect told == ". Bring some home if you can."
+    }
+
+    before = after
+  }
 }
 
 test "the game ends when the plain is empty" {

@@ -128,3 +128,38 @@ pub proof fn grass_follows_rain(
     (third.herds[square] == came) == (has_passed or still_stands)
   }
 }
+
+// Every herd is more steps from every square of the river than there are nights left to play.
+pub spec fn is_too_late(season: Season) -> Bool {
+  every herd: Square {
+    every bank: Square {
+      if season.herds[herd] > 0 and is_river(bank) {
+        season.nights_passed + distance(herd, bank) > 15
+      }
+    }
+  }
+}
+
+// Once it's too late, nobody arrives on the next night, whatever the clouds do, and it stays too late.
+pub proof fn too_late_is_final(before: Season, after: Season) {
+  require is_too_late(before) and follows(before, after)
+  claim after.arrived == before.arrived and is_too_late(after)
+
+  prove every square in 0..squares {
+    if before.nights_passed + board.rows_to_river(square) < 15 {
+      gathered(before.herds, after.rain, after.storm.square, square, squares) == 0
+    }
+  } by { none_come_near(before, after.rain, after.storm.square, square, squares) }
+}
+
+proof fn none_come_near(season: Season, rain: Square, storm: Square, near: Square, count: Int) {
+  require is_too_late(season) and season.nights_passed + board.rows_to_river(near) < 15
+  require 0 <= count <= squares
+  decreases count
+  claim gathered(season.herds, rain, storm, near, count) == 0
+
+  if count > 0 {
+    none_come_near(season, rain, storm, near, count - 1)
+    prove distance(count - 1, 54 + (count - 1) % 9) == board.rows_to_river(count - 1)
+  }
+}
