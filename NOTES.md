@@ -32,6 +32,7 @@
 16. A save never replaces something that another game or program had already put in the file.
 17. When you quit, either your latest night or undo has been saved, or the farewell says that it
     wasn't.
+18. The game says that no herd can arrive in time only when none can.
 
 ## Other rules that a player would notice
 - Nothing is random: the same moves on the same plain always get the same answers.
@@ -44,6 +45,8 @@
   doesn't harm grass.
 - The game ends after night 15, or once the plain is empty. Herds still on it count as living, and
   not as arrived. It goes on after half is out of reach, and says so when fewer than half are left.
+  That news adds that no herd can arrive in time if each is more steps from the river than there are
+  nights left to play. Otherwise it promises nothing: "Bring some home if you can."
 - A prophecy counts all who lie down from tonight to the end of its line. It's shorter than four
   nights only if the game ends on that line. The storm owns up to each four-night one when it's
   due, even as the game ends, though it then gives the numbers with no remark.

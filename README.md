@@ -92,6 +92,9 @@ The herds, the grass and the clouds:
   first and not on the second, or where grass stood uneaten through the second.
 - The storm has just the moves given above, and always has one. It's cornered only on the four
   squares at a corner, while blowing diagonally into it. No night is played with an illegal move.
+- The news that fewer than half are left says that no herd can arrive in time just when each is more
+  steps from the river than there are nights left. From such a plain nobody arrives, whatever the
+  clouds do. That the news is printed with its own night is only tested.
 
 The storm's search and its prophecies:
 - Every prophecy comes from the line of play that the storm's search found for the plain as it

@@ -384,7 +384,11 @@ fn turning_point(before: Season, after: Season) -> Str? {
   }
 
   if before.has_half_left() and not after.has_half_left() {
-    return "Fewer than half are left. You can't win now, but you can still bring some home."
+    if after.has_herd_in_reach() {
+      return "Fewer than half are left. You can't win now. Bring some home if you can."
+    }
+
+    return "Fewer than half are left. You can't win now, and no herd can arrive in time."
   }
 
   none

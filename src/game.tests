@@ -113,6 +113,15 @@ test "the player is told once when fewer than half are left" {
   expect not game.hear("stay").contains("You can't win now")
 }
 
+test "a herd is in time if it has a night for each step" {
+  // Half is lost between these two plains, and then five nights are left.
+  (home, ending) =
+    each(("i2", "Bring some home if you can."), ("i1", "no herd can arrive in time."))
+  before = torn_for(7, [(home, 1000)], :grass)
+  after = torn_for(10, [(home, 1000)], :grass)
+  expect turning_point(before, after) is some(news) and news.ends_with(ending)
+}
+
 // Any square but the river's.
 type Ashore = Int where 0 <= it < 54
 

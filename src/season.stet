@@ -45,6 +45,19 @@ pub fn Season.is_over(self) -> Bool {
 pub fn Season.is_won(self) -> Bool { @arrived >= goal }
 pub fn Season.has_half_left(self) -> Bool { @arrived + @living() >= goal }
 
+pub fn Season.has_herd_in_reach(self) -> Bool {
+  claim result == not is_too_late(self)
+
+  for square, size in @herds {
+    if size > 0 and board.rows_to_river(square) <= @nights_left() {
+      prove distance(square, 54 + square % 9) == board.rows_to_river(square)
+      return true
+    }
+  }
+
+  false
+}
+
 // Plays one night, with the clouds where they have just moved to. The herds walk, then they drink,
 // graze or go hungry, and then the rain does its work.
 pub fn Season.after(self, storm: Storm, rain: Square) -> Season {
@@ -140,7 +153,8 @@ pub spec fn is_too_late(season: Season) -> Bool {
   }
 }
 
-// Once it's too late, nobody arrives on the next night, whatever the clouds do, and it stays too late.
+// Once it's too late, nobody arrives on the next night, whatever the clouds do, and it stays too
+// late.
 pub proof fn too_late_is_final(before: Season, after: Season) {
   require is_too_late(before) and follows(before, after)
   claim after.arrived == before.arrived and is_too_late(after)
@@ -149,7 +163,9 @@ pub proof fn too_late_is_final(before: Season, after: Season) {
     if before.nights_passed + board.rows_to_river(square) < 15 {
       gathered(before.herds, after.rain, after.storm.square, square, squares) == 0
     }
-  } by { none_come_near(before, after.rain, after.storm.square, square, squares) }
+  } by {
+    none_come_near(before, after.rain, after.storm.square, square, squares)
+  }
 }
 
 proof fn none_come_near(season: Season, rain: Square, storm: Square, near: Square, count: Int) {
