@@ -93,6 +93,16 @@ test "a file that can't be read, or can't be begun, is refused" with scenarios {
   })
 }
 
+test "a folder is refused as a folder, and left as it was" with scenarios {
+  with_game(() => {
+    write_file("saves/keep.txt", "keep\n")
+    result = run_command("--save saves", input: "stay\n")
+    expect result.exit_code == 2 and result.stdout == ""
+    expect result.stderr.contains("a folder") and not result.stderr.contains("pipe")
+    expect read_file("saves/keep.txt") == "keep\n"
+  })
+}
+
 // Starts a game that's kept in season.txt, and waits for its first prompt.
 fn sit_down() -> HostProcess {
   sitting = scenarios.start_command("--save season.txt")
