@@ -49,8 +49,10 @@ spec fn has_gained_only_own(before: SaveFile?, now: SaveFile?) -> Bool {
 
 // Returns none if there's no such file.
 fn contents(path: Path, max_bytes: Int = system.no_limit) -> List<u8>? {
-  // A pipe or a device can't keep a season, and reading one might never end.
   found = try io.stat(path)
+  if found.kind == :folder { fail io.error(path, :is_folder) }
+
+  // A pipe or a device can't keep a season, and reading one might never end.
   if found.kind != :file { fail io.error(path, :not_file) }
   io.read(path, max_bytes)
 }
