@@ -49,10 +49,7 @@ pub fn Season.has_herd_in_reach(self) -> Bool {
   claim result == not is_too_late(self)
 
   for square, size in @herds {
-    if size > 0 and board.rows_to_river(square) <= @nights_left() {
-      prove distance(square, 54 + square % 9) == board.rows_to_river(square)
-      return true
-    }
+    if size > 0 and board.rows_to_river(square) <= @nights_left() { return true }
   }
 
   false
