@@ -35,3 +35,9 @@ rm season.txt
 leave $first 0
 begins 'The rain moves off.'
 [ ! -e season.txt ]
+
+# A later sitting takes up the file that an earlier one left, and saves to it with no warning.
+printf '%s\n' 'f3 g4 g1' undo | "$PROGRAM" --save season.txt > out
+printf '%s\n' undo g4 'undo 2' e4 quit | "$PROGRAM" --save season.txt >> out
+[ "$(grep -c "wasn't saved" out)" = 0 ]
+holds season.txt 4 'i3 e4'
