@@ -1,11 +1,5 @@
 # Notes
 
-## Open questions
-- What should a line of several moves do if one of them is out of reach, or a word isn't a move? The
-  ticket doesn't say. By rule 6 none of the line is played, not even the moves before the bad one.
-- Should a move that's left over when the season ends be judged for its reach? The ticket drops such
-  moves, so it isn't, and the nights before it stand. A word that isn't a move spoils any line.
-
 ## Rules that must always hold
 1. The living, the arrived and the lost always total one million.
 2. Every herd takes one step toward the nearer thunder, whichever storm that is, and stands still
@@ -53,7 +47,8 @@
 - The storm's words that a line of moves leaves out aren't told later. Their prophecies still count,
   so `why` and a reckoning may speak of one that was never printed.
 - A line of moves is refused for its first move that's out of reach, and the reply names the square
-  that it was counted from.
+  that it was counted from. A move that's left over at the ending isn't judged for its reach, but a
+  word that isn't a move spoils any line.
 - A prophecy adds the first of these that holds on its line, if any: your half arrives, some drink,
   nobody lies down and the storm has another night to look again, the season runs out, or half
   is lost.
@@ -77,6 +72,8 @@
 - A save judges the file by its bytes alone. Another game's write is a change even if it's the very
   season that this one would write. A file that appears before a new season's first write is resumed
   or refused, as if it had been there from the start.
+- If a write fails and the file can't then be read, both the old text and the new count as this
+  sitting's, until a later save sees which is there.
 - The exit code is 0 whoever wins. It's 2 for a wrong option, input that can't be read, a season
   that's left unsaved, or a save file that's refused, can't be read or can't be begun as the game
   starts. It's 101 if output can't be written, and 141 if its pipe closes.

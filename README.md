@@ -134,7 +134,7 @@ Your save file:
   have been saved, or the farewell begins "Your season wasn't saved".
 - Without `--save`, no file is written, and no save file is read.
 - The game writes a file only through Stet's `io.save`, which replaces it whole. That it saves after
-  your moves and undos, before it replies, is only tested.
+  each line of moves and each undo, before it replies, is only tested.
 
 The proofs don't say that the game always finishes a reply. Working out a night and the storm's
 search are proved not to crash, short of running out of stack or memory. Printing them isn't.

@@ -55,3 +55,5 @@ A second review, of what the first left out. **One small bug found,** which cost
 
 Not tried: a file or folder that the player may not write, since this review ran as root.
 The three questions above still stand, and this review adds none.
+
+Since then the bug has been fixed, and the owner has settled all three questions, as README.md gives.
