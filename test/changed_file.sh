@@ -1,7 +1,8 @@
 #!/bin/sh
 # Changes the save file while the built program, $PROGRAM, is playing.
 set -eu
-. "$(dirname "$0")/sittings.sh"
+. "$(dirname "$0")/helpers/open_games.sh"
+. "$(dirname "$0")/helpers/save_file.sh"
 
 # Another game's nights and its count are left alone.
 sit_down $first season.txt
@@ -11,9 +12,9 @@ say $first undo 'You take back night 3: g1.'
 say $second stay "$changed" 'You rain on e4.'
 say $second quit "$changed" 'The rain moves off.'
 leave $second 2
-holds season.txt 1 'i3 f3' 'i1 g4'
+holds season.txt ndutu 1 'i3 f3' 'i1 g4'
 say $first undo 'You take back night 2: g4.'
-holds season.txt 2 'i3 f3'
+holds season.txt ndutu 2 'i3 f3'
 leave $first 0
 
 # So is a text file. Once that's gone, the season is written afresh.
@@ -23,7 +24,7 @@ say $first f3 "$changed" 'You rain on f3.'
 echo shopping | diff - list.txt
 rm list.txt
 say $first g4 'You rain on g4.'
-holds list.txt 0 'i3 f3' 'i1 g4'
+holds list.txt ndutu 0 'i3 f3' 'i1 g4'
 
 # A huge file is a change like any other, and nobody waits on a pipe.
 truncate -s 1G list.txt
@@ -34,5 +35,5 @@ say $first undo "$unsaved" 'You take back night 1: f3.'
 [ -p list.txt ]
 rm list.txt
 say $first stay 'You rain on e4.'
-holds list.txt 2 'i3 e4'
+holds list.txt ndutu 2 'i3 e4'
 leave $first 0

@@ -1,7 +1,8 @@
 #!/bin/sh
 # Leaves the built program, $PROGRAM, with and without unsaved nights.
 set -eu
-. "$(dirname "$0")/sittings.sh"
+. "$(dirname "$0")/helpers/open_games.sh"
+. "$(dirname "$0")/helpers/save_file.sh"
 
 play_with_folder_away() {
   rm -rf dir
@@ -16,13 +17,13 @@ play_with_folder_away
 mv away dir
 say $first quit 'The rain moves off.'
 leave $first 0
-holds dir/season.txt 0 'i3 f3' 'i1 g4'
+holds dir/season.txt ndutu 0 'i3 f3' 'i1 g4'
 
 # So does the end of input, and the farewell says if that fails too.
 play_with_folder_away
 leave $first 2
 begins "$unsaved" 'The rain moves off.'
-holds away/season.txt 0
+holds away/season.txt ndutu 0
 
 # With nothing unsaved, it doesn't matter what the file holds.
 sit_down $first season.txt
@@ -30,14 +31,8 @@ sit_down $second season.txt
 say $first f3 'You rain on f3.'
 say $second quit 'The rain moves off.'
 leave $second 0
-holds season.txt 0 'i3 f3'
+holds season.txt ndutu 0 'i3 f3'
 rm season.txt
 leave $first 0
 begins 'The rain moves off.'
 [ ! -e season.txt ]
-
-# A later sitting takes up the file that an earlier one left, and saves to it with no warning.
-printf '%s\n' 'f3 g4 g1' undo | "$PROGRAM" --save season.txt > out
-printf '%s\n' undo g4 'undo 2' e4 quit | "$PROGRAM" --save season.txt >> out
-[ "$(grep -c "wasn't saved" out)" = 0 ]
-holds season.txt 4 'i3 e4'

@@ -1,9 +1,11 @@
 #!/bin/sh
-# Types lines of several moves at the built program, $PROGRAM.
+# Types lines of several moves at the built program, $PROGRAM. Lines that reach the ending are in
+# season_on_one_line.sh.
 set -eu
-. "$(dirname "$0")/session.sh"
+. "$(dirname "$0")/helpers/outline.sh"
 
-session 'f3 g4\nwhy\nlog\n' <<'END'
+# Only a line's last night has its plain drawn, and why and log go by all of its nights.
+expect_outline 'f3 g4\nwhy\nlog\n' <<'END'
 Night 1 of 15     Living 1,000,000   Arrived 0   Lost 0
 You are over e4.
 You rain on f3.
@@ -18,7 +20,8 @@ The season so far, on ndutu:
 You are over g4.
 END
 
-session '  F3   g4 Stay g1 \nlog\n' <<'END'
+# Case and spaces don't matter, and stay is a move like any other.
+expect_outline '  F3   g4 Stay g1 \nlog\n' <<'END'
 Night 1 of 15     Living 1,000,000   Arrived 0   Lost 0
 You are over e4.
 You rain on f3.
@@ -32,7 +35,8 @@ The season so far, on ndutu:
 You are over g1.
 END
 
-session 'f3 g4 g1\nundo\nundo 2\nf3 g4\nlog\n' <<'END'
+# Undo counts in nights, and not in lines.
+expect_outline 'f3 g4 g1\nundo\nundo 2\nf3 g4\nlog\n' <<'END'
 Night 1 of 15     Living 1,000,000   Arrived 0   Lost 0
 You are over e4.
 You rain on f3.
@@ -56,7 +60,8 @@ Nights taken back: 3
 You are over g4.
 END
 
-session 'stay stay stay stay stay stay stay stay stay\n' --plain grumeti <<'END'
+# News is told with its own night, even in the middle of a line.
+expect_outline 'stay stay stay stay stay stay stay stay stay\n' --plain grumeti <<'END'
 Night 1 of 15     Living 1,000,000   Arrived 0   Lost 0
 You are over d4.
 You rain on d4.

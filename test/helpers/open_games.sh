@@ -1,5 +1,5 @@
-# Helpers for the scripts that keep games open while their file changes. A game is named by the
-# descriptor that types at it, and the next descriptor reads its replies.
+# Keeps games open and talks to them a line at a time, so that their file can change meanwhile. A
+# game is named by the descriptor that types at it, and the next descriptor reads its replies.
 first=3
 second=5
 unsaved="Your season wasn't saved."
@@ -44,12 +44,4 @@ leave() {
   status=0
   wait "$(cat "pid$1")" || status=$?
   [ "$status" = "$2" ]
-}
-
-# Takes a file, and the count and the nights that it has to hold.
-holds() {
-  file=$1
-  count=$2
-  shift 2
-  printf '%s\n' 'The Other Thunder 1' 'plain ndutu' "taken back $count" "$@" | diff - "$file"
 }
