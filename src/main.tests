@@ -23,8 +23,22 @@ test "quitting, or the end of input, leaves the game" with scenarios {
   })
 }
 
-test "an unknown plain is refused" with scenarios {
-  with_game(() => { expect run_command("--plain sahara").exit_code == 2 })
+test "help, ? and an empty line play no night, and nothing is read after quit" with scenarios {
+  with_game(() => {
+    (opening, some(farewell)) = run_command("").stdout.cut_text("\nThe rain") else panic("no end")
+    board = opening.trim_prefix("{pages.welcome}\n")
+    help = "\n{pages.help}\n\n{board.lines().last() else panic("no prompt")}\n"
+    expect run_command("", input: "help\n?\n\nQUIT\nf3\n")
+      == CommandResult { exit_code: 0, stdout: "{opening}{help}{help}{board}\nThe rain{farewell}" }
+  })
+}
+
+test "an unknown plain is refused, with the names of those that there are" with scenarios {
+  with_game(() => {
+    result = run_command("--plain sahara", input: "stay\n")
+    expect result.exit_code == 2 and result.stdout == ""
+    expect result.stderr.contains("ndutu, seronera, grumeti")
+  })
 }
 
 test "a new season is written at once" with scenarios {

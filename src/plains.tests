@@ -6,7 +6,7 @@ test "every plain begins with a million on land" {
   expect season.living() == 1000 and not season.is_over()
 }
 
-// test/win.sh shows that each plain can be won.
+// test/winnable.sh shows that each plain can be won.
 test "marching north ahead of the largest herd loses" {
   set_time_limit(120s)
   var season = each(Region.all).opening()

@@ -97,3 +97,35 @@ test "the moves that an undo lists can be given back on one line" {
     {board}
     """
 }
+
+test "a move that's tried or refused leaves nothing in the log" {
+  replies = replies_to(["try f3", "try a1", "try stay", "a1", "g3 i1", "f3 moo g4", "log"])
+  expect replies[0] == """
+    If you rain on f3:
+      h3 > i3   170,000 follow the storm        17,000 lie down
+      e2 > e3   220,000 follow you              22,000 lie down
+      b3 > c3   180,000 follow you              18,000 lie down
+      g1 > g2   140,000 follow you              they graze
+      d1 > d2   140,000 follow you
+      c2 > d2   150,000 follow you              as one herd, they graze
+
+    {prompt("e4")}
+    """
+
+  too_far = "a1 is 7 steps away, and you can go 3.\n{prompt("e4")}"
+  unknown = "The herds don't know that sound.\n{prompt("e4")}"
+  expect replies[1..6] == [
+    too_far,
+    unknown,
+    too_far,
+    "i1 is 4 steps away from g3, and you can go 3. None of the line was played.\n{prompt("e4")}",
+    unknown,
+  ]
+  expect replies[6] == """
+    The season so far, on ndutu:
+         night     storm      rain  lie down    arrive
+        in all                             0         0
+
+    {prompt("e4")}
+    """
+}

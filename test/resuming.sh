@@ -64,3 +64,19 @@ Nights taken back: 1
 The season is done. (undo, log, quit)
 END
 won_file 1 | cmp - won.txt
+
+# The count goes on past the largest machine word.
+save_file ndutu 18446744073709551615 'i3 f3' 'i1 g4' > count.txt
+expect_outline 'undo\nlog\n' --save count.txt --plain ndutu <<'END'
+You return to ndutu.
+Night 3 of 15     Living 883,000   Arrived 0   Lost 117,000
+You are over g4.
+You take back night 2: g4.
+Night 2 of 15     Living 943,000   Arrived 0   Lost 57,000
+You are over f3.
+The season so far, on ndutu:
+    in all                        57,000         0
+Nights taken back: 18446744073709551616
+You are over f3.
+END
+holds count.txt ndutu 18446744073709551616 'i3 f3'

@@ -12,3 +12,9 @@ expect_outline() {
     | sed 's/ Where to? (a square, stay, try SQUARE, why, undo, help, quit)$//' > outline
   diff - outline
 }
+
+# Standard input has the ending that `out` should have, from its first line to the verdict.
+expect_ending() {
+  awk '/^The (plain is empty|season is over)/, /^(You win|The dry storm wins)/' out > ending
+  diff - ending
+}
