@@ -6,7 +6,7 @@
 import cores
 import /src/board { Square, column, is_river, row }
 import /src/clouds
-import /src/plains { Region }
+import /src/plains { Plain }
 import /src/prophecy { Prophecy }
 import /src/season { Season }
 
@@ -33,11 +33,11 @@ fn winning_marches_from(opening: Season, first: Square) -> List<Text> {
 
 fn main() -> u8 {
   var wins = 0
-  for region in Region.all {
-    opening = region.opening()
+  for plain in Plain.all {
+    opening = plain.opening()
     found = cores.map(clouds.rain_moves(opening.rain), to => winning_marches_from(opening, to))
     for route in found.join([]) {
-      Console.print("{region.name} is won by {route}")
+      Console.print("{plain.name} is won by {route}")
       wins += 1
     }
   }

@@ -5,7 +5,7 @@ import ./clouds
 import ./commands { Command, Count, Move, Moves }
 import ./pages
 import ./picture { head_count }
-import ./plains { Region }
+import ./plains { Plain }
 import ./prophecy { Prophecy }
 import ./report
 import ./search
@@ -13,7 +13,7 @@ import ./season { Season, follows, goal }
 import ./voice
 
 pub type Game {
-  pub readonly plain: Region,
+  pub readonly plain: Plain,
   pub readonly season: Season,
   pub readonly latest: Prophecy,
   earlier: List<Prophecy> = [],
@@ -113,7 +113,7 @@ spec fn Game.stood(self, nights: Int) -> Season {
   if 0 <= nights < @earlier.size { @earlier[nights].start } else { @season }
 }
 
-pub fn Game.new(plain: Region, take taken_back: Nat = Nat.zero()) -> Game {
+pub fn Game.new(plain: Plain, take taken_back: Nat = Nat.zero()) -> Game {
   claim result.plain == plain and result.season == plain.opening()
   claim result.earlier.is_empty() and result.taken_back == taken_back
 

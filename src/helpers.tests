@@ -16,7 +16,7 @@ pub fn herds_of(sizes: [(Str, Thousands)]) -> Herds {
 // Plays from the opening until the choices or the season run out. Each picks a move for the storm
 // and one for the rain.
 pub fn season_after(choices: [(u8, u8)]) -> Season {
-  var season = plains.Region.seronera.opening()
+  var season = plains.Plain.seronera.opening()
   for (storm_choice, rain_choice) in choices {
     if season.is_over() { break }
     storms = season.storm.moves()

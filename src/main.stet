@@ -4,7 +4,7 @@ import io
 import system
 import ./commands
 import ./game { Game }
-import ./plains { Region }
+import ./plains { Plain }
 import ./saves { BadLine }
 
 // A file is only ever replaced whole.
@@ -24,14 +24,14 @@ spec fn is_own(held: [u8]) -> Bool { saves.read(held) returned _ or io.save(data
 
 // Lead a million wildebeest to the river as the rain, while a dry storm calls them the other way.
 data Options {
-  plain: Region?,   // ndutu, the default, is the kindest, then seronera, and grumeti is the hardest
+  plain: Plain?,    // ndutu, the default, is the kindest, then seronera, and grumeti is the hardest
   save: cli.File?,  // keep the season in FILE, and resume it if FILE exists
 }
 
 Options is cli.Cli { plain as "--plain", save as "--save FILE" }
 
 // The file's season is on another plain than the one that was asked for.
-data OtherPlain { saved: Region }
+data OtherPlain { saved: Plain }
 
 type SaveFile {
   path: Path,
@@ -69,7 +69,7 @@ fn find_held(path: Path, expected: [List<u8>]) -> List<u8>? {
 }
 
 // Returns none if there's no such file.
-fn SaveFile.load(edit self, plain: Region?) -> Game? {
+fn SaveFile.load(edit self, plain: Plain?) -> Game? {
   claim if succeeds and result is none { io.stat returned none }
   claim if succeeds and result is some(game) {
     last saves.read returned saved and saved == game and (plain is none or plain == game.plain)
@@ -109,7 +109,7 @@ fn SaveFile.recall_failed_write(edit self, text: List<u8>) {
   if found is not none { @own = [text] }
 }
 
-fn begin(edit file: SaveFile?, plain: Region?) -> Game {
+fn begin(edit file: SaveFile?, plain: Plain?) -> Game {
   loop {
     invariant has_gained_only_own(old file, file)
 
@@ -129,7 +129,7 @@ fn begin(edit file: SaveFile?, plain: Region?) -> Game {
   }
 }
 
-fn play(path: Path?, plain: Region?) -> u8 {
+fn play(path: Path?, plain: Plain?) -> u8 {
   claim if path is none {
     io.stat never called and io.read never called and io.save never called
   }

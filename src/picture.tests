@@ -6,12 +6,12 @@ import ./views { read_plain, view_of }
 const opening: [u8] = embed "../test/opening.txt"
 
 test "the opening position" {
-  season = plains.Region.seronera.opening()
+  season = plains.Plain.seronera.opening()
   expect draw(season, season.storm) + "\n" == opening.utf8_lossy()
 }
 
 test "two clouds on one square are both drawn, and so is a storm's next square under the rain" {
-  season = plains.Region.seronera.opening()  // The rain is over e4.
+  season = plains.Plain.seronera.opening()  // The rain is over e4.
   expect sky(at("e4"), season, Storm { square: at("e4"), heading: :north }) == "(R)<D>"
   expect sky(at("e4"), season, Storm { square: at("e2"), heading: :north }) == "(RAIN)?"
 }

@@ -34,13 +34,13 @@ const grumeti_map = """
   """
 
 // From the kindest to the hardest.
-pub table Region | map: Str {
-  ndutu          | ndutu_map
-  seronera       | seronera_map
-  grumeti        | grumeti_map
+pub table Plain | map: Str {
+  ndutu         | ndutu_map
+  seronera      | seronera_map
+  grumeti       | grumeti_map
 }
 
-pub fn Region.opening(self) -> Season { read_map(@map) }
+pub fn Plain.opening(self) -> Season { read_map(@map) }
 
 fn read_map(map: Str) -> Season {
   var herds: Herds = [0; squares], land: Land = [:bare; squares]

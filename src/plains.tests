@@ -2,14 +2,14 @@ import ./helpers { at }
 import ./prophecy { Prophecy }
 
 test "every plain begins with a million on land" {
-  season = each(Region.all).opening()
+  season = each(Plain.all).opening()
   expect season.living() == 1000 and not season.is_over()
 }
 
 // test/winnable.sh shows that each plain can be won.
 test "marching north ahead of the largest herd loses" {
   set_time_limit(120s)
-  var season = each(Region.all).opening()
+  var season = each(Plain.all).opening()
   lead = each(1, 2, 3)
   while not season.is_over() and season.has_half_left() {
     herd = season.herds.find_max_by(size => size) else panic("no squares")
@@ -25,7 +25,7 @@ test "marching north ahead of the largest herd loses" {
 
 test "marching north from behind the herds, and waiting at the river, loses" {
   set_time_limit(120s)
-  var season = Region.ndutu.opening()
+  var season = Plain.ndutu.opening()
   while not season.is_over() and season.has_half_left() {
     rain = ["d2", "d4", "d6"].get(season.nights_passed) else "d7"
     season = season.after(Prophecy(season).storm(), at(rain))

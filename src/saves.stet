@@ -4,7 +4,7 @@ import big { Nat }
 import ./board { Square, name }
 import ./clouds
 import ./game { Game }
-import ./plains { Region }
+import ./plains { Plain }
 
 const title = "The Other Thunder 1"
 
@@ -63,7 +63,7 @@ fn Lines.next(edit self) -> Text {
 
 fn Lines.bad(self, fault: Fault) -> BadLine { BadLine { number: @number, fault } }
 
-fn parse_plain(line: Str) -> Region? { Region.from_name(try line.strip_prefix("plain ")) }
+fn parse_plain(line: Str) -> Plain? { Plain.from_name(try line.strip_prefix("plain ")) }
 
 fn parse_count(line: Str) -> Nat? {
   digits = try line.strip_prefix("taken back ")

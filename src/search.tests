@@ -22,7 +22,7 @@ test "pruning changes nothing, and every night of the line is best play" (choice
 }
 
 test "pruning changes nothing three nights ahead" {
-  season = plains.Region.seronera.opening()
+  season = plains.Plain.seronera.opening()
   line = best_line(season, 3)
   expect line.hope == plain_minimax(season, 3)
   for at, night in line.nights { expect plain_minimax(night, 2 - at) == line.hope }
@@ -36,7 +36,7 @@ fn is_best_by_model(season: Season) -> Bool {
 
 test "four nights ahead, the model agrees on every opening" {
   set_time_limit(120s)
-  expect is_best_by_model(each(plains.Region.all).opening())
+  expect is_best_by_model(each(plains.Plain.all).opening())
 }
 
 test "four nights ahead, the model agrees as time runs out" {
@@ -53,7 +53,7 @@ test "the storm keeps a herd from the river" {
 
 test "the storm takes a sure win, though another move would leave less hope" {
   storms = "i3 i1 g1 g3 e3 c3 c1 e1".words().list()
-  var season = plains.Region.grumeti.opening()
+  var season = plains.Plain.grumeti.opening()
   for night, rain in "c3 c1 c4 c3 a2 a5 c4 e3".words().list() {
     season = night_after(season, storms[night], rain)
   }

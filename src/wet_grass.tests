@@ -3,7 +3,7 @@ import ./board { column, row }
 import ./commands
 import ./game { Game }
 import ./helpers { at }
-import ./plains { Region }
+import ./plains { Plain }
 
 const wet = `,,,,,,,`
 const grass = `"""""""`
@@ -11,7 +11,7 @@ const wet_grass = `",",","`
 
 // Returns what the game prints for the last of these commands.
 fn page_after(lines: [Str]) -> Text {
-  var game = Game(Region.ndutu), page = ""
+  var game = Game(Plain.ndutu), page = ""
   for line in lines { page = game.respond(commands.parse(line)) }
   page
 }

@@ -3,7 +3,7 @@ import ./commands
 import ./game { Game }
 import ./model { Course, Model, Place }
 import ./numbers { thousands_in_words }
-import ./plains { Region }
+import ./plains { Plain }
 import ./views { in_figures, read_plain, tally_of, view_of }
 
 // One night of a line, as `why` shows it.
@@ -108,8 +108,8 @@ fn check_report(report: Str, before: Model, after: Model) {
 }
 
 // Plays the moves, and then stays where it is until the game ends. Returns the verdict.
-fn play_checked(region: Region, moves: Str) -> Text {
-  var game = Game(region), state = Model(region.opening())
+fn play_checked(plain: Plain, moves: Str) -> Text {
+  var game = Game(plain), state = Model(plain.opening())
   var page = game.introduce(), history = List<Heard>(), played = List<Row>()
   while not state.is_over() {
     why = game.respond(:why).split_text("\n\n").map(passage => "{passage}")
@@ -165,6 +165,6 @@ test "all that a won game shows and says is what the model plays" {
 
 test "all that a lost game shows and says is what the model plays" {
   set_time_limit(120s)
-  (region, moves) = each((Region.ndutu, ""), (Region.grumeti, "c3 e2 c3 d3 d5 a5 a2 c1"))
-  expect play_checked(region, moves).starts_with("The dry storm wins")
+  (plain, moves) = each((Plain.ndutu, ""), (Plain.grumeti, "c3 e2 c3 d3 d5 a5 a2 c1"))
+  expect play_checked(plain, moves).starts_with("The dry storm wins")
 }
