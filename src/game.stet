@@ -384,7 +384,7 @@ fn turning_point(before: Season, after: Season) -> Str? {
   }
 
   if before.has_half_left() and not after.has_half_left() {
-    if after.has_herd_in_reach() {
+    if after.has_herd_in_time() {
       return "Fewer than half are left. You can't win now. Bring some home if you can."
     }
 

@@ -144,7 +144,7 @@ test "half lost is told once, and truly" (
     told = turning_point(before, after)?.strip_prefix("Fewer than half are left. You can't win now")
     if not before.lost <= 500 < after.lost {
       expect told is none
-    } else if Model(after).in_reach() == after.arrived {
+    } else if Model(after).in_time() == after.arrived {
       expect told == ", and no herd can arrive in time."
     } else {
       expect told == ". Bring some home if you can."

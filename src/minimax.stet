@@ -4,9 +4,9 @@ import ./board { Square, distance, squares }
 import ./clouds { Storm, may_blow }
 import ./season { Season }
 
-// Having half in reach is worth as much as the whole million, so no count of heads makes up for it.
+// Having half in time is worth as much as the whole million, so no count of heads makes up for it.
 pub spec fn worth(season: Season) -> Int {
-  heads_worth(season) + if is_half_in_reach(season) { 100_000 } else { 0 }
+  heads_worth(season) + if is_half_in_time(season) { 100_000 } else { 0 }
 }
 
 // Each thousand that has arrived is worth 100. One on the plain is worth 8 less for each row that
@@ -50,21 +50,21 @@ pub spec fn is_best_play(start: Season, depth: Int, nights: [Season], value: Int
 }
 
 // Half could still arrive, if every herd walked straight to the river and nobody starved.
-pub spec fn is_half_in_reach(season: Season) -> Bool {
-  season.arrived + range_list(0, squares).sum(square => in_reach(season, square)) >= 500
+pub spec fn is_half_in_time(season: Season) -> Bool {
+  season.arrived + range_list(0, squares).sum(square => in_time(season, square)) >= 500
 }
 
-pub spec fn in_reach(season: Season, square: Int) -> Int {
+pub spec fn in_time(season: Season, square: Int) -> Int {
   size = season.herds.get(square) else return 0
   if season.nights_passed + (6 - square / 9) > 15 { 0 } else { size }
 }
 
-// Whatever the rain does, the storm can put half out of reach within `depth` nights. This is stated
-// without the storm's measure, so that it doesn't share that measure's mistakes.
+// Whatever the rain does, the storm can leave fewer than half in time within `depth` nights. This
+// is stated without the storm's measure, so that it doesn't share that measure's mistakes.
 pub spec fn can_win(season: Season, depth: Int) -> Bool {
   decreases (depth, 1)
 
-  if depth <= 0 or season.is_over() { return not is_half_in_reach(season) }
+  if depth <= 0 or season.is_over() { return not is_half_in_time(season) }
   any storm: Storm { move_wins(season, storm, depth) }
 }
 

@@ -135,7 +135,7 @@ pub fn Model.after(self, storm: Course, rain: Place) -> Model {
 const worth_by_row = [52, 60, 68, 76, 84, 92]
 
 // How many have arrived, or are still near enough to.
-pub fn Model.in_reach(self) -> Int {
+pub fn Model.in_time(self) -> Int {
   @arrived
     + @herds
       .filter_map((spot, size) => if @nights + 6 - spot.y <= 15 { some(size) } else { none })
@@ -143,7 +143,7 @@ pub fn Model.in_reach(self) -> Int {
 }
 
 pub fn Model.worth(self) -> Int {
-  var total = 100 * @arrived + if @in_reach() >= 500 { 100_000 } else { 0 }
+  var total = 100 * @arrived + if @in_time() >= 500 { 100_000 } else { 0 }
   for spot, size in @herds {
     earliest_arrival = @nights + 6 - spot.y
     total += size * if earliest_arrival <= 15 { worth_by_row[spot.y] } else { 10 }

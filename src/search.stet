@@ -21,9 +21,9 @@ pub fn hope(season: Season) -> Int {
   claim 10 * (1000 - season.lost) <= minimax.heads_worth(season) <= 100 * (1000 - season.lost)
 
   // Any season that the rain has lost is less hopeful than any that it hasn't.
-  claim (result > stake) == minimax.is_half_in_reach(season)
+  claim (result > stake) == minimax.is_half_in_time(season)
 
-  var total = 100 * season.arrived, in_reach: Int = season.arrived
+  var total = 100 * season.arrived, in_time: Int = season.arrived
   for square, size in season.herds {
     invariant total
       == 100 * season.arrived + range_list(0, square).sum(done => minimax.herd_worth(season, done))
@@ -32,21 +32,20 @@ pub fn hope(season: Season) -> Int {
       <= 100 * season.herds[..square].sum()
 
     // These have arrived, or are near enough to on the squares counted so far.
-    invariant in_reach
-      == season.arrived + range_list(0, square).sum(done => minimax.in_reach(season, done))
-    invariant in_reach <= total
+    invariant in_time
+      == season.arrived + range_list(0, square).sum(done => minimax.in_time(season, done))
+    invariant in_time <= total
 
     if size == 0 { continue }
-    to_go = board.rows_to_river(square)
-    if to_go <= season.nights_left() {
-      total += size * (100 - 8 * to_go)
-      in_reach += size
+    if season.is_in_time(square) {
+      total += size * (100 - 8 * board.rows_to_river(square))
+      in_time += size
     } else {
       total += size * 10
     }
   }
 
-  if in_reach >= goal { total + stake } else { total }
+  if in_time >= goal { total + stake } else { total }
 }
 
 // A sure win holds the rain to the stake.
@@ -55,7 +54,7 @@ proof fn winning_is_holding(season: Season, depth: Int, limit: Int) {
   decreases depth
   claim if can_win(season, depth) { can_hold(season, depth, limit) }
 
-  prove (hope(season) > stake) == minimax.is_half_in_reach(season)
+  prove (hope(season) > stake) == minimax.is_half_in_time(season)
 
   if depth <= 0 { return }
   prove every next: Season {
@@ -74,7 +73,7 @@ proof fn holding_is_winning(season: Season, depth: Int, limit: Int) {
     if move_holds(season, storm, depth, limit) { move_wins(season, storm, depth) }
   }
 
-  prove (hope(season) > stake) == minimax.is_half_in_reach(season)
+  prove (hope(season) > stake) == minimax.is_half_in_time(season)
 
   if depth <= 0 { return }
   prove every next: Season {

@@ -45,11 +45,14 @@ pub fn Season.is_over(self) -> Bool {
 pub fn Season.is_won(self) -> Bool { @arrived >= goal }
 pub fn Season.has_half_left(self) -> Bool { @arrived + @living() >= goal }
 
-pub fn Season.has_herd_in_reach(self) -> Bool {
+// Whether a herd on this square has a night left for each step to the river.
+pub fn Season.is_in_time(self, herd: Square) -> Bool { board.rows_to_river(herd) <= @nights_left() }
+
+pub fn Season.has_herd_in_time(self) -> Bool {
   claim result == not is_too_late(self)
 
   for square, size in @herds {
-    if size > 0 and board.rows_to_river(square) <= @nights_left() { return true }
+    if size > 0 and @is_in_time(square) { return true }
   }
 
   false

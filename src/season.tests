@@ -87,15 +87,15 @@ test "any season agrees with the model" (
     (storm, rain) = (storms[storm_choice % storms.size], rains[rain_choice % rains.size])
     expect expected.storm.moves().has(course(storm)) and expected.rain.rain_moves().has(place(rain))
 
-    in_reach = expected.in_reach()
+    in_time = expected.in_time()
     season = season.after(storm, rain)
     expected.play(course(storm), place(rain))
     expect Model(season) == expected
     expect season.is_over() == expected.is_over()
 
-    // Those who are out of reach stay so, which is why the storm can count that as a win.
-    expect expected.in_reach() <= in_reach
+    // Those who are too late stay so, which is why the storm can count that as a win.
+    expect expected.in_time() <= in_time
   }
 
-  expect season.is_over() and season.arrived == expected.in_reach()
+  expect season.is_over() and season.arrived == expected.in_time()
 }

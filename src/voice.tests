@@ -119,7 +119,7 @@ test "a reckoning's remark suits whether more fell or fewer, and the last night'
   expect reckon(prophecy, starved)
     == "{said} It was {thousands_in_words(start.living() - starved.living())}.{if_more}"
 
-  fed = fed_for(4, start) else panic("no grass in reach")
+  fed = fed_for(4, start) else panic("no grass near enough")
   expect reckon(prophecy, fed) == "{said} It was none.{if_fewer}"
   expect reckon(prophecy, prophecy.end()) == "{said} Count them."
 }
