@@ -294,11 +294,15 @@ fn Game.with_count(self, text: Str) -> Text {
 // The rain's moves on tonight's line are the best that the storm could find for it, so showing them
 // now would play the game for the player. They're shown a night later.
 fn Game.explain(self) -> Text {
-  claim before report.line_of_play(shown, shows_rain) {
-    if shows_rain { @earlier.last() == shown } else { shown == @latest }
+  claim before report.table_of_nights(start, nights, shows_rain) {
+    if shows_rain {
+      @earlier.last() is some(previous) and start == previous.start and nights == previous.nights
+    } else {
+      start == @latest.start and nights == @latest.nights
+    }
   }
 
-  claim report.line_of_play.calls.size == if @earlier.is_empty() { 1 } else { 2 }
+  claim report.table_of_nights.calls.size == if @earlier.is_empty() { 1 } else { 2 }
 
   caveat = if @season.is_last_night() {
     "Your own move stays hidden."
@@ -306,12 +310,11 @@ fn Game.explain(self) -> Text {
     "Your own moves stay hidden until tomorrow,\nand the storm will think again each night."
   }
 
-  tonight = report.line_of_play(@latest, shows_rain: false)
+  tonight = report.table_of_nights(@latest.start, @latest.nights, shows_rain: false)
   var passages: List<Text> = ["The line behind tonight's prophecy. {caveat}\n{tonight}"]
   if @earlier.last() is some(previous) {
-    passages.push(
-      "The line behind last night's:\n{report.line_of_play(previous, shows_rain: true)}"
-    )
+    last_night = report.table_of_nights(previous.start, previous.nights, shows_rain: true)
+    passages.push("The line behind last night's:\n{last_night}")
   }
 
   passages.push(@prompt())

@@ -6,8 +6,8 @@ import ./season { Season, season_nights }
 
 const cell_width = 7
 
-const ground_legend = `___ bare  ,,, wet  """ grass  "," wet grass`
-pub const legend = "{ground_legend}\n200 herd, in thousands  ? storm's next squares"
+pub const legend =
+  `___ bare  ,,, wet  """ grass  "," wet grass` + "\n200 herd, in thousands  ? storm's next squares"
 
 pub fn head_count(thousands: Int) -> Text { (thousands * 1000).with_commas() }
 

@@ -2,7 +2,6 @@
 import ./board { Square, name, squares }
 import ./herds
 import ./picture { head_count }
-import ./prophecy { Prophecy }
 import ./season { Season }
 
 // Gives each herd a line. Herds that meet are listed together, and share one fate.
@@ -42,10 +41,6 @@ fn conduct(herd: Square, rain: Square, storm: Square) -> Text {
 fn fate(square: Square, gone: Int) -> Text {
   if board.is_river(square) { return "they reach the river" }
   if gone == 0 { "they graze" } else { "{head_count(gone)} lie down" }
-}
-
-pub fn line_of_play(prophecy: Prophecy, shows_rain: Bool) -> Text {
-  table_of_nights(prophecy.start, prophecy.nights, shows_rain)
 }
 
 // Gives a row to each of the nights that follow `start`, and then their totals.

@@ -207,23 +207,36 @@ fn likely_storms(season: Season, depth: Size) -> List<Storm> {
     if clouds.may_blow(season.storm, storm) { result.has(storm) }
   }
 
+  // With a `map` in place of this loop, the proof needs a long search.
   moves = season.storm.moves()
-  rated = moves.map(storm => {
+  var rated = List<(Storm, Int)>()
+  rated.reserve(moves.size)
+  for at, storm in moves {
+    invariant rated.size == at and every done in 0..at { rated[done].0 == moves[done] }
+
     outlook = if depth > 1 {
       rain_turn(season, storm, 1, Int.min_value(), Int.max_value()).hope
     } else {
       hope(season.after(storm, season.rain))
     }
 
-    (storm, outlook)
-  })
+    rated.push((storm, outlook))
+  }
 
-  spec unsorted = rated
-  ranked = rated.sorted_by(((_, outlook)) => outlook)
+  lowest_first(rated)
+}
 
-  // Sorting drops no move. Without this step, the proof needs a long search.
-  prove every at in 0..moves.size { unsorted[at].0 == moves[at] and ranked.has(unsorted[at]) }
-  ranked.map(((storm, _)) => storm)
+fn lowest_first(take rated: List<(Storm, Int)>) -> List<Storm> {
+  // Sorting adds no move, and drops none.
+  claim result.size == (old rated).size
+  claim every storm in result {
+    any pair in old rated { pair.0 == storm }
+  }
+
+  claim every pair in old rated { result.has(pair.0) }
+
+  rated.sort_by(((_, outlook)) => outlook)
+  rated.map(((storm, _)) => storm)
 }
 
 // On a line's last night, rating the rain's moves would be all the work that it could save.

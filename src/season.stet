@@ -176,6 +176,10 @@ proof fn none_come_near(season: Season, rain: Square, storm: Square, near: Squar
 
   if count > 0 {
     none_come_near(season, rain, storm, near, count - 1)
-    prove distance(count - 1, 54 + (count - 1) % 9) == board.rows_to_river(count - 1)
+
+    // `is_too_late` goes by every square of the river, and the nearest is due north of the herd.
+    spec herd = count - 1
+    spec bank = (board.rows - 1) * board.columns + board.column(herd)
+    prove distance(herd, bank) == board.rows_to_river(herd)
   }
 }
