@@ -1,10 +1,13 @@
-import ./board { squares }
+import ./board { name, squares }
 import ./clouds { Storm }
 import ./helpers { at, herds_of, torn_for }
 import ./herds { Thousands }
 import ./model { Model }
 import ./saves
 import ./grass
+import ./replies
+import ./pages
+import ./report
 
 const asked = "Where to? (a square, stay, try SQUARE, why, undo, help, quit)"
 const done = "The season is done. (undo, log, quit)"
@@ -20,7 +23,7 @@ fn game_of(sizes: [(Str, Thousands)]) -> Game {
   game_from(Season.new(herds_of(sizes), [:bare; squares], at("i6"), storm))
 }
 
-fn Game.hear(edit self, line: Str) -> Text { @respond(commands.parse(line)) }
+fn Game.hear(edit self, line: Str) -> Text { replies.respond(edit self, commands.parse(line)) }
 
 test "only a legal move costs a night" {
   var game = game_of([("i6", 1000)])
@@ -73,7 +76,7 @@ test "the storm owns up to a prophecy when it comes due" {
 
 test "the storm owns up to the prophecy that comes due as the game ends" {
   var game = game_from(torn_for(11, [("i1", 1000)], :bare))
-  expect game.introduce().contains("In four nights, eighty-six thousand of these lie down.")
+  expect pages.introduction(game).contains("In four nights, eighty-six thousand of these lie down.")
   for _ in 0..3 { _ = game.hear("stay") }
 
   // 311,000 were left, and 32 + 28 + 26 + 23 of them starve.
@@ -119,7 +122,7 @@ test "a herd is in time if it has a night for each step" {
     each(("i2", "Bring some home if you can."), ("i1", "no herd can arrive in time."))
   before = torn_for(7, [(home, 1000)], :grass)
   after = torn_for(10, [(home, 1000)], :grass)
-  expect turning_point(before, after) is some(news) and news.ends_with(ending)
+  expect report.news(before, after) is some(news) and news.ends_with(ending)
 }
 
 // Any square but the river's.
@@ -141,7 +144,7 @@ test "half lost is told once, and truly" (
     after = before.after(storms[storm_choice % storms.size], rains[rain_choice % rains.size])
     if after.is_over() { break }
 
-    told = turning_point(before, after)?.strip_prefix("Fewer than half are left. You can't win now")
+    told = report.news(before, after)?.strip_prefix("Fewer than half are left. You can't win now")
     if not before.lost <= 500 < after.lost {
       expect told is none
     } else if Model(after).in_time() == after.arrived {

@@ -4,7 +4,9 @@ import io
 import system
 import ./commands
 import ./game { Game }
+import ./pages
 import ./plains { Plain }
+import ./replies
 import ./saves { BadLine }
 
 // A file is only ever replaced whole.
@@ -114,7 +116,7 @@ fn begin(edit file: SaveFile?, plain: Plain?) -> Game {
     invariant has_gained_only_own(old file, file)
 
     if edit file is some(kept) and kept.load(plain) is some(resumed) {
-      Console.print(resumed.welcome_back())
+      Console.print(pages.welcome_back(resumed))
       return resumed
     }
 
@@ -124,7 +126,7 @@ fn begin(edit file: SaveFile?, plain: Plain?) -> Game {
       kept.save(game) catch io.Error { reason: :changed, .. } { continue }
     }
 
-    Console.print(game.introduce())
+    Console.print(pages.introduction(game))
     return game
   }
 }
@@ -168,7 +170,7 @@ fn converse(edit file: SaveFile?, edit game: Game) -> u8 {
 
     command = if input.read_line() is some(line) { commands.parse(line) } else { :quit }
     nights_before = game.season.nights_passed
-    var reply = game.respond(command)
+    var reply = replies.respond(edit game, command)
     needs_saving = game.season.nights_passed != nights_before or (command == :quit and is_unsaved)
     if needs_saving and edit file is some(kept) {
       is_unsaved = false

@@ -5,7 +5,6 @@ import server/scenarios {
   CommandResult, DiskFault, HostProcess, read_file, run_command, write_file,
 }
 import ./helpers { torn_for }
-import ./pages
 
 const new_season = "The Other Thunder 1\nplain ndutu\ntaken back 0\n"
 const unsaved = "Your season wasn't saved.\n"

@@ -43,6 +43,34 @@ fn fate(square: Square, gone: Int) -> Text {
   if gone == 0 { "they graze" } else { "{head_count(gone)} lie down" }
 }
 
+// Returns none unless half was won or lost on this night.
+pub fn news(before: Season, after: Season) -> Str? {
+  // The news of half lost says that no herd can arrive just when all are too far, and never
+  // promises.
+  claim if before.lost <= 500 < after.lost {
+    result
+      == if season.is_too_late(after) {
+        "Fewer than half are left. You can't win now, and no herd can arrive in time."
+      } else {
+        "Fewer than half are left. You can't win now. Bring some home if you can."
+      }
+  }
+
+  if after.is_won() and not before.is_won() {
+    return "Half the million has reached the river. You have won. Bring the rest if you can."
+  }
+
+  if before.has_half_left() and not after.has_half_left() {
+    if after.has_herd_in_time() {
+      return "Fewer than half are left. You can't win now. Bring some home if you can."
+    }
+
+    return "Fewer than half are left. You can't win now, and no herd can arrive in time."
+  }
+
+  none
+}
+
 // Gives a row to each of the nights that follow `start`, and then their totals.
 pub fn table_of_nights(start: Season, nights: [Season], shows_rain: Bool) -> Text {
   var lines: List<Text> = [table_row(["night", "storm", "rain", "lie down", "arrive"])]

@@ -45,7 +45,7 @@ pub fn read(file: [u8]) -> Game {
     if game.season.is_over() { fail lines.bad(:after_the_end) }
     if storm != game.latest.storm().square { fail lines.bad(:wrong_storm) }
     if not clouds.rain_can_reach(game.season.rain, rain) { fail lines.bad(:out_of_reach) }
-    game.play(rain)
+    game.play_night(rain)
   }
 
   game

@@ -1,11 +1,12 @@
 import ./commands
+import ./replies
 
 const heading = "The Other Thunder 1\nplain ndutu\ntaken back 0\n"
 
 test "a file has the plain, the count and the nights that stand, and reads back as the same game" {
   set_time_limit(120s)
   var game = Game(:seronera)
-  for line in ["f4", "d3", "d4", "undo"] { _ = game.respond(commands.parse(line)) }
+  for line in ["f4", "d3", "d4", "undo"] { _ = replies.respond(edit game, commands.parse(line)) }
 
   expect write(game) == "The Other Thunder 1\nplain seronera\ntaken back 1\nc3 f4\ne1 d3\n"
   expect read(write(game)) == game
@@ -56,6 +57,6 @@ test "a night that couldn't have been played is refused, before any later line" 
 test "a count that's too large for a machine word still goes up" {
   set_time_limit(120s)
   var game = read(heading.replace("0", "18446744073709551615") + "i3 f3\n")
-  _ = game.respond(:undo(1))
+  _ = replies.respond(edit game, :undo(1))
   expect write(game) == heading.replace("0", "18446744073709551616")
 }

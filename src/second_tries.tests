@@ -1,11 +1,12 @@
 // What a player sees of undo, the log and a line of moves, in the first nights on ndutu.
 import ./commands
 import ./game { Game }
+import ./replies
 
 // Returns the game's reply to each of these lines.
 fn replies_to(lines: [Str]) -> List<Text> {
   var game = Game(:ndutu)
-  lines.map(line => game.respond(commands.parse(line)))
+  lines.map(line => replies.respond(edit game, commands.parse(line)))
 }
 
 fn prompt(square: Str) -> Text {

@@ -4,6 +4,7 @@ import ./commands
 import ./game { Game }
 import ./helpers { at }
 import ./plains { Plain }
+import ./replies
 
 const wet = `,,,,,,,`
 const grass = `"""""""`
@@ -12,7 +13,7 @@ const wet_grass = `",",","`
 // Returns what the game prints for the last of these commands.
 fn page_after(lines: [Str]) -> Text {
   var game = Game(Plain.ndutu), page = ""
-  for line in lines { page = game.respond(commands.parse(line)) }
+  for line in lines { page = replies.respond(edit game, commands.parse(line)) }
   page
 }
 

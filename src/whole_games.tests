@@ -5,6 +5,8 @@ import ./model { Course, Model, Place }
 import ./numbers { thousands_in_words }
 import ./plains { Plain }
 import ./views { in_figures, read_plain, tally_of, view_of }
+import ./pages
+import ./replies
 
 // One night of a line, as `why` shows it.
 data Row { night: Int, storm: Text, rain: Text, fallen: Int, drinking: Int }
@@ -110,9 +112,9 @@ fn check_report(report: Str, before: Model, after: Model) {
 // Plays the moves, and then stays where it is until the game ends. Returns the verdict.
 fn play_checked(plain: Plain, moves: Str) -> Text {
   var game = Game(plain), state = Model(plain.opening())
-  var page = game.introduce(), history = List<Heard>(), played = List<Row>()
+  var page = pages.introduction(game), history = List<Heard>(), played = List<Row>()
   while not state.is_over() {
-    why = game.respond(:why).split_text("\n\n").map(passage => "{passage}")
+    why = replies.respond(edit game, :why).split_text("\n\n").map(passage => "{passage}")
     heard = Heard { start: state, rows: read_rows(why[0]) }
     expect unwrapped(why[0])
       .ends_with("in all {in_figures(heard.fallen())} {in_figures(heard.drinking())}")
@@ -123,7 +125,7 @@ fn play_checked(plain: Plain, moves: Str) -> Text {
     storm = storm_move(state, heard.rows[0].storm)
     expect page.contains("blows {model.compass[storm.bearing / 45]} to {name(storm.place)},")
     expect read_plain(page) == view_of(state, storm)
-    expect page.ends_with(game.respond(:board))
+    expect page.ends_with(replies.respond(edit game, :board))
 
     // Nothing promises another night unless the season has one.
     expect speaks_of_another_night(why[0]) == state.has_tomorrow()
@@ -131,8 +133,12 @@ fn play_checked(plain: Plain, moves: Str) -> Text {
 
     square = moves.words().get(state.nights) else name(state.rain)
     next = state.after(storm, rain_move(state, square))
-    check_report(game.respond(commands.parse("try {square}")).cut_text("\n\n").0, state, next)
-    page = game.respond(commands.parse(square))
+    check_report(
+      replies.respond(edit game, commands.parse("try {square}")).cut_text("\n\n").0,
+      state,
+      next,
+    )
+    page = replies.respond(edit game, commands.parse(square))
     check_report(page.cut_text("\n\n").0, state, next)
     played.push(Row {
       night: next.nights,
@@ -144,7 +150,7 @@ fn play_checked(plain: Plain, moves: Str) -> Text {
 
     state = next
 
-    expect read_rows(game.respond(:log)) == played
+    expect read_rows(replies.respond(edit game, :log)) == played
     expect game.season.is_over() == state.is_over() and page.contains(tally_of(state))
     if history.get(history.size - 4) is some(due) and due.rows.size == 4 {
       expect unwrapped(page).contains(due.reckoning(state))
