@@ -3,7 +3,7 @@ import ./clouds { Storm }
 import ./helpers { at, herds_of, torn_for }
 import ./herds { Thousands }
 import ./model { Model }
-import ./saves
+import ./save_format
 import ./grass
 import ./replies
 import ./pages
@@ -377,5 +377,5 @@ test "a line does what its moves would one at a time, or nothing if one is refus
   expect reply
     == replies[..last].map(told => "{before_the_plain(told)}\n\n").join("") + replies[last]
   expect game == slowly and game.answers() == slowly.answers()
-  expect saves.write(game) == saves.write(slowly)
+  expect save_format.write(game) == save_format.write(slowly)
 }

@@ -4,9 +4,9 @@ import sim
 import server/scenarios {
   CommandResult, DiskFault, HostProcess, read_file, run_command, write_file,
 }
-import ./helpers { torn_for }
+import ./pages
 
-const new_season = "The Other Thunder 1\nplain ndutu\ntaken back 0\n"
+const new_season = saves.new_season
 const unsaved = "Your season wasn't saved.\n"
 const changed = "Your season wasn't saved, because its file has changed.\n"
 
@@ -178,15 +178,8 @@ test "a file that appears as a season begins is resumed or refused, not replaced
   })
 }
 
-// Like main after it has read a new season from season.txt, but with fewer nights left to play.
-fn play_after(nights: Int) -> u8 {
-  var late = game.game_from(torn_for(nights, [("i1", 1000)], :bare))
-  var file: SaveFile? = SaveFile { path: "season.txt", own: [copy new_season.bytes] }
-  converse(edit file, edit late) catch _ { 2 }
-}
-
 // On the last night, the storm's search is short enough to try every fault.
-fn play_last_night() -> u8 { play_after(14) }
+fn play_last_night() -> u8 { sitting.play_after(14) }
 
 test "whatever fails, the file holds a whole season, with any change that was told" with scenarios {
   scenarios.run(play_last_night, autostart: false, () => {
@@ -210,7 +203,7 @@ test "whatever fails, the file holds a whole season, with any change that was to
 }
 
 // A line of moves needs two nights.
-fn play_last_two_nights() -> u8 { play_after(13) }
+fn play_last_two_nights() -> u8 { sitting.play_after(13) }
 
 test "a line that can't be saved says so once, and all of its nights stand" with scenarios {
   scenarios.run(play_last_two_nights, autostart: false, () => {

@@ -1,77 +1,103 @@
-// A season as a file. It holds only the moves, and reading it plays them again, so no file can give
-// a position that play couldn't reach.
-import big { Nat }
-import ./board { Square, name }
-import ./clouds
+// The care of a save file: a sitting resumes from it, and saves only over what it knows to be its
+// own. The file's form is in save_format.stet.
+import io
+import system
 import ./game { Game }
 import ./plains { Plain }
+import ./save_format
 
-const title = "The Other Thunder 1"
-
-pub table Fault | message: LogLine {
-  unended       | "the file ends too soon"
-  no_title      | "this isn't a season of The Other Thunder, version 1"
-  no_plain      | "expected the plain, as in: plain ndutu"
-  no_count      | "expected the nights taken back, as in: taken back 0"
-  no_night      | "expected the storm's square and the rain's, as in: i3 f3"
-  after_the_end | "the season has already ended"
-  wrong_storm   | "the storm wouldn't have chosen that square"
-  out_of_reach  | "the rain can't reach that square"
+// All that a sitting knows of its file.
+pub type SaveFile {
+  path: Path,
+  // What this sitting last read from the file or wrote to it. There are several only if there's no
+  // telling whether a failed write took effect.
+  own: List<List<u8>> = [],
+  // The latest save failed or was refused, so the file may lack some nights or undos.
+  pub readonly is_behind: Bool = false,
 }
 
-pub data BadLine { number: Int, fault: Fault }
+// The file's season is on another plain than the one that was asked for.
+pub data OtherPlain { saved: Plain }
 
-pub fn write(game: Game) -> Text {
-  var text = "{title}\nplain {game.plain.name}\ntaken back {game.taken_back}\n"
-  for night in game.nights() { text.add("{name(night.storm.square)} {name(night.rain)}\n") }
-  text
-}
+pub fn SaveFile.new(path: Path) -> SaveFile { SaveFile { path } }
 
-// Accepts just what `write` could have written, and otherwise fails with the first bad line.
-pub fn read(file: [u8]) -> Game {
-  // Game's own claims then say that each night followed the rules, with the storm's own choice.
-  claim if succeeds { result.opening() == result.plain.opening() }
-
-  var lines = Lines { rest: file }
-  if lines.next() != title { fail lines.bad(:no_title) }
-  plain = parse_plain(lines.next()) else fail lines.bad(:no_plain)
-  taken_back = parse_count(lines.next()) else fail lines.bad(:no_count)
-
-  var game = Game(plain, taken_back)
-  while not lines.rest.is_empty() {
-    invariant game.plain == plain and game.opening() == plain.opening()
-
-    (storm, rain) = parse_night(lines.next()) else fail lines.bad(:no_night)
-    if game.season.is_over() { fail lines.bad(:after_the_end) }
-    if storm != game.latest.storm().square { fail lines.bad(:wrong_storm) }
-    if not clouds.rain_can_reach(game.season.rain, rain) { fail lines.bad(:out_of_reach) }
-    game.play_night(rain)
+// Returns none if there's no such file.
+pub fn SaveFile.load(edit self, plain: Plain?) -> Game? {
+  claim if succeeds and result is none { io.stat returned none }
+  claim if succeeds and result is not none { not @is_behind }
+  claim if succeeds and result is some(game) {
+    last save_format.read returned saved
+      and saved == game
+      and (plain is none or plain == game.plain)
   }
 
+  held = try contents(@path)
+  game = save_format.read(held)
+  if plain is some(asked) and asked != game.plain { fail OtherPlain { saved: game.plain } }
+  @own = [held]
+  @is_behind = false
   game
 }
 
-// `number` is that of the line that was read last.
-type Lines { rest: [u8], number: Int = 0 }
+// Fails with `changed` if someone else has written the file.
+pub fn SaveFile.save(edit self, game: Game) {
+  claim @is_behind == fails
+  claim if succeeds {
+    last io.save(_, written) returned _ and written == save_format.write(game).bytes
+  }
 
-fn Lines.next(edit self) -> Text {
-  @number += 1
-  (line, some(rest)) = @rest.cut('\n') else fail @bad(:unended)
-  @rest = rest
-  line.utf8_lossy()
+  @is_behind = true
+  text = save_format.write(game).into_bytes()
+  if find_held(@path, @own) is some(held) { @own = [held] }
+  io.save(@path, text) catch e {
+    @recall_failed_write(text)
+    fail e
+  }
+
+  @own = [text]
+  @is_behind = false
 }
 
-fn Lines.bad(self, fault: Fault) -> BadLine { BadLine { number: @number, fault } }
+// A write can fail after its file is in place. This looks at once, since later on the same text
+// could be another game's.
+fn SaveFile.recall_failed_write(edit self, text: List<u8>) {
+  found = find_held(@path, [text]) catch e {
+    if e.reason != :changed { @own.push(text) }
+    return
+  }
 
-fn parse_plain(line: Str) -> Plain? { Plain.from_name(try line.strip_prefix("plain ")) }
-
-fn parse_count(line: Str) -> Nat? {
-  digits = try line.strip_prefix("taken back ")
-  if digits != "0" and digits.starts_with("0") { return none }
-  Nat.parse_decimal(digits, max_digits: digits.size)
+  if found is not none { @own = [text] }
 }
 
-fn parse_night(line: Str) -> (Square, Square)? {
-  (storm, rain) = line.cut(' ')
-  (try board.parse_square(storm), try board.parse_square(try rain))
+// Returns none if there's no such file.
+fn contents(path: Path, max_bytes: Int = system.no_limit) -> List<u8>? {
+  found = try io.stat(path)
+  if found.kind == :folder { fail io.error(path, :is_folder) }
+
+  // A pipe or a device can't keep a season, and reading one might never end.
+  if found.kind != :file { fail io.error(path, :not_file) }
+  io.read(path, max_bytes)
+}
+
+// Returns the one that the file holds, or none if it's gone. Anything else fails with `changed`.
+fn find_held(path: Path, expected: [List<u8>]) -> List<u8>? {
+  longest = expected.map(text => text.size).max() else 0
+  found = contents(path, longest) catch io.Error { reason: :too_large, .. } {
+    fail io.error(path, :changed)
+  }
+
+  if found is some(held) and not expected.has(held) { fail io.error(path, :changed) }
+  found
+}
+
+// This sitting resumed from these bytes, or tried to write them.
+pub spec fn is_own(held: [u8]) -> Bool {
+  save_format.read(held) returned _ or io.save(data: held) called
+}
+
+// Nobody else's text has come to count as this sitting's.
+pub spec fn has_gained_only_own(before: SaveFile?, now: SaveFile?) -> Bool {
+  if now is some(kept) {
+    before is some(earlier) and every text in kept.own { earlier.own.has(text) or is_own(text) }
+  }
 }
