@@ -1,47 +1,36 @@
 import ./board { name, squares }
-import ./clouds { Storm }
-import ./helpers { at, herds_of, torn_for }
-import ./herds { Thousands }
+import ./helpers {
+  answers, final_prompt, game_of, hear, pick_moves, pick_rain, prompt, season_of, torn_for,
+  unwrapped,
+}
 import ./model { Model }
 import ./save_format
-import ./grass
-import ./replies
 import ./pages
 import ./report
-
-const asked = "Where to? (a square, stay, try SQUARE, why, undo, help, quit)"
-const done = "The season is done. (undo, log, quit)"
 
 // A game that begins from any position, under ndutu's name.
 pub fn game_from(season: Season) -> Game {
   Game { plain: :ndutu, season, latest: Prophecy(season) }
 }
 
-// The rain starts by the river on the east, and the storm far away in the south-west.
-fn game_of(sizes: [(Str, Thousands)]) -> Game {
-  storm = Storm { square: at("a1"), heading: :east }
-  game_from(Season.new(herds_of(sizes), [:bare; squares], at("i6"), storm))
-}
-
-fn Game.hear(edit self, line: Str) -> Text { replies.respond(edit self, commands.parse(line)) }
-
 test "only a legal move costs a night" {
   var game = game_of([("i6", 1000)])
-  expect game.hear("e6").starts_with("e6 is 4 steps away, and you can go 3.\n")
-  expect game.hear("moo").starts_with("The herds don't know that sound.\n")
-  expect game.hear("help").contains("Bring 500,000 to the river")
-  expect game.hear("board").starts_with("Night 1 of 15 ")
+  expect hear(edit game, "e6").starts_with("e6 is 4 steps away, and you can go 3.\n")
+  expect hear(edit game, "moo").starts_with("The herds don't know that sound.\n")
+  expect hear(edit game, "help").contains("Bring 500,000 to the river")
+  expect hear(edit game, "board").starts_with("Night 1 of 15 ")
   expect game.season.nights_passed == 0
-  expect game.hear("stay").contains("Night 2 of 15     Living 900,000   Arrived 0   Lost 100,000")
+  expect hear(edit game, "stay")
+    .contains("Night 2 of 15     Living 900,000   Arrived 0   Lost 100,000")
 }
 
 test "a move can be tried for free, and then does just that" {
   var game = game_of([("i6", 600), ("a2", 400)])
-  expect game.hear("try e6").starts_with("e6 is 4 steps away")
-  tried = game.hear("try h6").lines()[1..3].join("\n")
+  expect hear(edit game, "try e6").starts_with("e6 is 4 steps away")
+  tried = hear(edit game, "try h6").lines()[1..3].join("\n")
   expect tried.starts_with("  i6 > h6   600,000 follow you              60,000 lie down\n  a2")
   expect game.season.nights_passed == 0
-  expect game.hear("h6").starts_with("You rain on h6.\n{tried}\n")
+  expect hear(edit game, "h6").starts_with("You rain on h6.\n{tried}\n")
 }
 
 test "why shows the storm's part of tonight's line, and all of last night's" {
@@ -49,15 +38,15 @@ test "why shows the storm's part of tonight's line, and all of last night's" {
 
   // The storm is too far off to matter, so its moves tie. So do several of the rain's, and each
   // cloud takes the first.
-  expect game.hear("why").lines()[2..6].join("\n") == """
+  expect hear(edit game, "why").lines()[2..6].join("\n") == """
          night     storm      rain  lie down    arrive
              1        a3         ?   100,000         0
              2        a5         ?         0   900,000
         in all                       100,000   900,000
     """
 
-  _ = game.hear("stay")
-  expect game.hear("why").contains("""
+  _ = hear(edit game, "stay")
+  expect hear(edit game, "why").contains("""
     The line behind last night's:
          night     storm      rain  lie down    arrive
              1        a3        h6   100,000         0
@@ -67,53 +56,56 @@ test "why shows the storm's part of tonight's line, and all of last night's" {
 
 test "the storm owns up to a prophecy when it comes due" {
   var game = game_of([("a1", 1000)])
-  for _ in 0..3 { expect not game.hear("stay").contains("nights ago") }
-  unwrapped = game.hear("stay").words().list().join(" ")
-  expect unwrapped.contains(
-    "Four nights ago I said three hundred and forty-four thousand. Count them."
-  )
+  for _ in 0..3 { expect not hear(edit game, "stay").contains("nights ago") }
+  reply = unwrapped(hear(edit game, "stay"))
+  expect reply.contains("Four nights ago I said three hundred and forty-four thousand. Count them.")
 }
 
 test "the storm owns up to the prophecy that comes due as the game ends" {
   var game = game_from(torn_for(11, [("i1", 1000)], :bare))
   expect pages.introduction(game).contains("In four nights, eighty-six thousand of these lie down.")
-  for _ in 0..3 { _ = game.hear("stay") }
+  for _ in 0..3 { _ = hear(edit game, "stay") }
 
   // 311,000 were left, and 32 + 28 + 26 + 23 of them starve.
-  unwrapped = game.hear("stay").words().list().join(" ")
+  reply = unwrapped(hear(edit game, "stay"))
   expect game.season.is_over()
-  expect unwrapped.contains(
+  expect reply.contains(
     `"Four nights ago I said eighty-six thousand. It was one hundred and nine thousand."`
   )
 }
 
 test "the last night doesn't tell of a tomorrow" {
   var game = game_from(torn_for(14, [("i1", 1000)], :bare))
-  expect game.hear("board").lines().all(line => not (line.contains("|") and line.contains("?")))
-  expect game.hear("why").lines()[0]
+  expect hear(edit game, "board")
+    .lines()
+    .all(line => not (line.contains("|") and line.contains("?")))
+  expect hear(edit game, "why").lines()[0]
     == "The line behind tonight's prophecy. Your own move stays hidden."
 }
 
 test "exactly half wins, and the season goes on" {
   var game = game_of([("i6", 500), ("a2", 500)])
-  expect game.hear("i7").contains("You have won.")
-  expect not game.hear("stay").contains("You have won.")
+  expect hear(edit game, "i7").contains("You have won.")
+  expect not hear(edit game, "stay").contains("You have won.")
 }
 
 test "a thousand short of half loses" {
-  var game = game_of([("i6", 499), ("a2", 501)]), last = game.hear("i7")
-  while not game.season.is_over() { last = game.hear("stay") }
+  var game = game_of([("i6", 499), ("a2", 501)]), last = hear(edit game, "i7")
+  while not game.season.is_over() { last = hear(edit game, "stay") }
 
   expect game.season.nights_passed == 15
   expect last.contains("The season is over.\n")
-  expect last.ends_with("The dry storm wins: you are 1,000 short.\n\n{done}")
+  expect last.ends_with("The dry storm wins: you are 1,000 short.\n\n{final_prompt}")
 }
 
 test "the player is told once when fewer than half are left" {
   var game = game_of([("i6", 1000)])
-  for _ in 0..6 { expect not game.hear("stay").contains("You can't win now") }
-  expect game.hear("stay").contains("You can't win now")
-  expect not game.hear("stay").contains("You can't win now")
+  for _ in 0..6 {
+    expect not hear(edit game, "stay").contains("You can't win now")
+  }
+
+  expect hear(edit game, "stay").contains("You can't win now")
+  expect not hear(edit game, "stay").contains("You can't win now")
 }
 
 test "a herd is in time if it has a night for each step" {
@@ -133,15 +125,11 @@ test "half lost is told once, and truly" (
   is_grassy: Bool,
   choices: [(u8, u8); 15],
 ) {
-  var sizes: herds.Herds = [0; squares]
-  for home in homes { sizes[home] += 500 }
-
-  ground: grass.Ground = if is_grassy { :grass } else { :bare }
-  var before =
-    Season.new(sizes, [ground; squares], at("e1"), Storm { square: at("a1"), heading: :east })
-  for (storm_choice, rain_choice) in choices {
-    (storms, rains) = (before.storm.moves(), clouds.rain_moves(before.rain))
-    after = before.after(storms[storm_choice % storms.size], rains[rain_choice % rains.size])
+  (one, other) = (name(homes[0]), name(homes[1]))
+  var before = season_of([(one, 500), (other, 500)], "e1", if is_grassy { :grass } else { :bare })
+  for choice in choices {
+    (storm, rain) = pick_moves(before, choice)
+    after = before.after(storm, rain)
     if after.is_over() { break }
 
     told = report.news(before, after)?.strip_prefix("Fewer than half are left. You can't win now")
@@ -159,62 +147,62 @@ test "half lost is told once, and truly" (
 
 test "the game ends when the plain is empty" {
   var game = game_of([("i6", 1000)])
-  reply = game.hear("i7")
+  reply = hear(edit game, "i7")
   expect game.season.is_over()
   expect reply.contains("The plain is empty.\nLiving 0   Arrived 1,000,000   Lost 0\n")
-  expect reply.ends_with("You win: 1,000,000 stand in the river.\n\n{done}")
+  expect reply.ends_with("You win: 1,000,000 stand in the river.\n\n{final_prompt}")
 }
 
 test "undo names the nights and their moves, and shows the plain as it was" {
   var game = game_of([("i6", 1000)]), boards = List<Text>()
   for line in ["h6", "stay", "g5"] {
-    boards.push(game.hear("board"))
-    _ = game.hear(line)
+    boards.push(hear(edit game, "board"))
+    _ = hear(edit game, line)
   }
 
-  expect game.hear("undo") == "You take back night 3: g5.\n\n{boards[2]}"
-  expect game.hear("undo 2") == "You take back nights 1 to 2: h6 h6.\n\n{boards[0]}"
+  expect hear(edit game, "undo") == "You take back night 3: g5.\n\n{boards[2]}"
+  expect hear(edit game, "undo 2") == "You take back nights 1 to 2: h6 h6.\n\n{boards[0]}"
 }
 
 test "an undo of more nights than stand changes nothing" {
   var game = game_of([("i6", 1000)])
-  expect game.hear(each("undo", "undo 3"))
-    == "There is no night to take back.\nYou are over i6. {asked}"
+  expect hear(edit game, each("undo", "undo 3"))
+    == "There is no night to take back.\n{prompt("i6")}"
 
-  _ = game.hear("stay")
+  _ = hear(edit game, "stay")
   before = game
   for line in ["undo 2", "undo 99999999999999999999999"] {
-    expect game.hear(line) == "You can take back 1 at most.\nYou are over i6. {asked}"
+    expect hear(edit game, line) == "You can take back 1 at most.\n{prompt("i6")}"
     expect game == before
   }
 }
 
 test "every night that's taken back is counted under the verdict" {
   var game = game_of([("i6", 1000)])
-  for line in ["stay", "stay", "undo 2", "undo", "stay", "undo"] { _ = game.hear(line) }
-  expect game.hear("i7")
-    .ends_with("You win: 1,000,000 stand in the river.\nNights taken back: 3\n\n{done}")
+  for line in ["stay", "stay", "undo 2", "undo", "stay", "undo"] { _ = hear(edit game, line) }
+  expect hear(edit game, "i7")
+    .ends_with("You win: 1,000,000 stand in the river.\nNights taken back: 3\n\n{final_prompt}")
 }
 
 test "the news of half won is told again once its night is taken back" {
   var game = game_of([("i6", 500), ("a2", 500)])
-  news = game.hear("i7")
-  expect news.contains("You have won.") and not game.hear("undo").contains("You have won.")
-  expect game.hear("i7") == news
+  news = hear(edit game, "i7")
+  expect news.contains("You have won.") and not hear(edit game, "undo").contains("You have won.")
+  expect hear(edit game, "i7") == news
 }
 
 test "the log has the nights that stand, and then the count of those that don't" {
   var game = game_of([("i6", 500), ("a2", 500)])
-  expect game.hear("log") == """
+  expect hear(edit game, "log") == """
     The season so far, on ndutu:
          night     storm      rain  lie down    arrive
         in all                             0         0
 
-    You are over i6. {asked}
+    {prompt("i6")}
     """
 
-  for line in ["stay", "i7", "stay", "undo"] { _ = game.hear(line) }
-  expect game.hear("log") == """
+  for line in ["stay", "i7", "stay", "undo"] { _ = hear(edit game, line) }
+  expect hear(edit game, "log") == """
     The season so far, on ndutu:
          night     storm      rain  lie down    arrive
              1        a3        i6   100,000         0
@@ -222,34 +210,34 @@ test "the log has the nights that stand, and then the count of those that don't"
         in all                       145,000   450,000
     Nights taken back: 1
 
-    You are over i7. {asked}
+    {prompt("i7")}
     """
 }
 
 test "after the ending, no night is left to play, and the rest works as usual" {
   var game = game_of([("i6", 1000)])
-  ending = game.hear("i7").cut_text("\n\n").1
+  ending = hear(edit game, "i7").cut_text("\n\n").1
   finished = game
 
   for line in ["i6", "a1", "stay", "i6 stay a1", "try i6", "try a1", "why"] {
-    expect game.hear(line) == "No night is left to play.\n{done}"
+    expect hear(edit game, line) == "No night is left to play.\n{final_prompt}"
   }
 
-  expect game.hear("board") == ending and game.hear("") == ending
-  expect game.hear("help") == "{pages.help}\n\n{done}"
-  expect game.hear("moo") == "The herds don't know that sound.\n{done}"
-  expect game.hear("undo 2") == "You can take back 1 at most.\n{done}"
-  expect game.hear("log").ends_with("0 1,000,000\n\n{done}")
-  expect game.hear("quit") == "The rain moves off.\nLiving 0   Arrived 1,000,000   Lost 0"
+  expect hear(edit game, "board") == ending and hear(edit game, "") == ending
+  expect hear(edit game, "help") == "{pages.help}\n\n{final_prompt}"
+  expect hear(edit game, "moo") == "The herds don't know that sound.\n{final_prompt}"
+  expect hear(edit game, "undo 2") == "You can take back 1 at most.\n{final_prompt}"
+  expect hear(edit game, "log").ends_with("0 1,000,000\n\n{final_prompt}")
+  expect hear(edit game, "quit") == "The rain moves off.\nLiving 0   Arrived 1,000,000   Lost 0"
   expect game == finished
 }
 
 test "the last night can be taken back, and played another way" {
   var game = game_from(torn_for(14, [("a6", 1000)], :grass))
-  board = game.hear("board")
-  expect game.hear("stay").contains("The season is over.\n")
-  expect game.hear("undo") == "You take back night 15: c3.\n\n{board}"
-  expect game.hear("c4").starts_with("You rain on c4.\n") and game.season.is_over()
+  board = hear(edit game, "board")
+  expect hear(edit game, "stay").contains("The season is over.\n")
+  expect hear(edit game, "undo") == "You take back night 15: c3.\n\n{board}"
+  expect hear(edit game, "c4").starts_with("You rain on c4.\n") and game.season.is_over()
 }
 
 // What's told of a night before the plain is drawn.
@@ -257,22 +245,23 @@ fn before_the_plain(reply: Str) -> Str { reply.cut_text("\n\nNight ").0 }
 
 test "a line tells its last night in full, and of the others just the herds and the news" {
   var game = game_of([("i6", 500), ("a2", 500)]), slowly = copy game
-  [won, stayed, last] = ["i7", "stay", "g6"].map(line => slowly.hear(line)) else panic("few")
+  [won, stayed, last] = ["i7", "stay", "g6"].map(line => hear(edit slowly, line)) else panic("few")
   expect before_the_plain(won).ends_with("You have won. Bring the rest if you can.")
-  expect game.hear(" I7  Stay g6")
+  expect hear(edit game, " I7  Stay g6")
     == "{before_the_plain(won)}\n\n{before_the_plain(stayed)}\n\n{last}"
   expect game == slowly
 }
 
 test "the help shows a line of several moves" {
-  expect game_of([("i6", 1000)]).hear("help").contains(" f3 g4 stay g1,")
+  var game = game_of([("i6", 1000)])
+  expect hear(edit game, "help").contains(" f3 g4 stay g1,")
 }
 
 test "each move of a line starts where the last one left the rain" {
   var game = game_of([("i6", 1000)])
-  _ = game.hear("f6 c6 stay")
+  _ = hear(edit game, "f6 c6 stay")
   expect game.nights().map(night => name(night.rain)) == ["f6", "c6", "c6"]
-  expect game.hear("undo").starts_with("You take back night 3: c6.\n")
+  expect hear(edit game, "undo").starts_with("You take back night 3: c6.\n")
 }
 
 test "a line with a slip anywhere in it costs no night" {
@@ -287,7 +276,7 @@ test "a line with a slip anywhere in it costs no night" {
     ("h6 moo g6", "The herds don't know that sound."),
     ("i7 undo", "The herds don't know that sound."),
   ] {
-    expect game.hear(line) == "{reason}\nYou are over i6. {asked}"
+    expect hear(edit game, line) == "{reason}\n{prompt("i6")}"
     expect game == before
   }
 }
@@ -295,10 +284,10 @@ test "a line with a slip anywhere in it costs no night" {
 test "the moves that are left when the season ends are dropped, even those out of reach" {
   var emptied = game_of([("i6", 1000)]), slowly = copy emptied
   leftover = each("stay", "i6 i5", "a1")
-  expect emptied.hear("i7 {leftover}") == slowly.hear("i7") and emptied == slowly
+  expect hear(edit emptied, "i7 {leftover}") == hear(edit slowly, "i7") and emptied == slowly
 
   var late = game_from(torn_for(13, [("i1", 1000)], :bare))
-  expect late.hear("stay stay {leftover}").contains("\n\nThe season is over.\n")
+  expect hear(edit late, "stay stay {leftover}").contains("\n\nThe season is over.\n")
   expect late.nights().size == 2
 }
 
@@ -307,16 +296,6 @@ type Step = pick(u8) | take_back(Few) | ask_why
 type Few = Int where 1 <= it <= 3
 type Steps = List<Step> where it.size <= 10
 
-// All that the game says of its position, apart from the count of nights taken back.
-fn Game.answers(edit self) -> List<Text> {
-  ["board", "why", "log", "try {name(@season.rain)}", "help"].flat_map(line => {
-    @hear(line)
-      .lines()
-      .filter(told => not told.starts_with("Nights taken back"))
-      .map(told => "{told}")
-  })
-}
-
 test "after any undos, the game answers as a fresh one would after the same moves" (steps: Steps) {
   set_time_limit(120s)
   fresh = game_from(torn_for(12, [("c5", 900), ("i1", 100)], :grass))
@@ -324,10 +303,9 @@ test "after any undos, the game answers as a fresh one would after the same move
   for step in steps {
     match step {
       :pick(choice) => {
-        moves = clouds.rain_moves(game.season.rain)
-        rain = moves[choice % moves.size]
+        rain = pick_rain(game.season, choice)
         if not game.season.is_over() { standing.push(rain) }
-        _ = game.hear(name(rain))
+        _ = hear(edit game, name(rain))
       }
       :take_back(nights) => {
         if nights <= standing.size {
@@ -335,15 +313,15 @@ test "after any undos, the game answers as a fresh one would after the same move
           count += nights
         }
 
-        _ = game.hear("undo {nights}")
+        _ = hear(edit game, "undo {nights}")
       }
-      :ask_why => _ = game.hear("why")
+      :ask_why => _ = hear(edit game, "why")
     }
   }
 
   var replayed = fresh
-  for rain in standing { _ = replayed.hear(name(rain)) }
-  expect game.answers() == replayed.answers() and "{game.taken_back}" == "{count}"
+  for rain in standing { _ = hear(edit replayed, name(rain)) }
+  expect answers(edit game) == answers(edit replayed) and "{game.taken_back}" == "{count}"
 }
 
 // A word of a line: one of the rain's legal moves, `stay`, or any square at all.
@@ -355,19 +333,18 @@ test "a line does what its moves would one at a time, or nothing if one is refus
   fresh = game_from(torn_for(12, [("c5", 900), ("i1", 100)], :grass))
   var slowly = copy fresh, typed = List<Text>(), replies = List<Text>()
   for word in words {
-    moves = clouds.rain_moves(slowly.season.rain)
     move = match word {
-      :pick(choice) => name(moves[choice % moves.size])
+      :pick(choice) => name(pick_rain(slowly.season, choice))
       :stay => "stay"
       :anywhere(square) => name(square)
     }
 
     typed.push(move)
-    if not slowly.season.is_over() { replies.push(slowly.hear(move)) }
+    if not slowly.season.is_over() { replies.push(hear(edit slowly, move)) }
   }
 
   var game = copy fresh
-  reply = game.hear(typed.join(" "))
+  reply = hear(edit game, typed.join(" "))
   if replies.first_where(told => not told.starts_with("You rain on")) is some(refusal) {
     expect game == fresh and reply.starts_with(refusal.cut(',').0)
     return
@@ -376,6 +353,6 @@ test "a line does what its moves would one at a time, or nothing if one is refus
   last = replies.size - 1
   expect reply
     == replies[..last].map(told => "{before_the_plain(told)}\n\n").join("") + replies[last]
-  expect game == slowly and game.answers() == slowly.answers()
+  expect game == slowly and answers(edit game) == answers(edit slowly)
   expect save_format.write(game) == save_format.write(slowly)
 }

@@ -4,9 +4,9 @@ import sim
 import server/scenarios {
   CommandResult, DiskFault, HostProcess, read_file, run_command, write_file,
 }
+import ./helpers { file_text, new_season }
 import ./pages
 
-const new_season = saves.new_season
 const unsaved = "Your season wasn't saved.\n"
 const changed = "Your season wasn't saved, because its file has changed.\n"
 
@@ -53,7 +53,7 @@ test "a season resumes where it was left, and only on its own plain" with scenar
     first = run_command("--plain seronera --save season.txt", input: "f4\nd3\nd4\nundo\n")
     expect first.exit_code == 0
     expect read_file("season.txt")
-      == "The Other Thunder 1\nplain seronera\ntaken back 1\nc3 f4\ne1 d3\n"
+      == file_text(["c3 f4", "e1 d3"], taken_back: "1", plain: "seronera")
 
     board = first.stdout.cut_text("You take back night 3: d4.\n\n").1 else panic("no undo")
     scene = board.cut_text("The rain moves off.").0
@@ -65,7 +65,7 @@ test "a season resumes where it was left, and only on its own plain" with scenar
     expect second.stdout.contains("You take back nights 1 to 2: f4 d3.\n")
     expect second.stdout.contains("100,000         0\nNights taken back: 3\n\nYou are over d3.")
 
-    saved = "The Other Thunder 1\nplain seronera\ntaken back 3\nc3 f4\ne1 d3\n"
+    saved = file_text(["c3 f4", "e1 d3"], taken_back: "3", plain: "seronera")
     expect read_file("season.txt") == saved
     expect run_command("--plain ndutu --save season.txt", input: "stay\n")
       == CommandResult { exit_code: 2, stderr: "thunder: the saved season is on seronera\n" }
@@ -85,7 +85,7 @@ test "a bad file is refused, and left as it was" with scenarios {
   (file, reason) = each(
     ("", "line 1 of the saved season: the file ends too soon"),
     (
-      new_season + "i3 f3\ng1 g4\n",
+      file_text(["i3 f3", "g1 g4"]),
       "line 5 of the saved season: the storm wouldn't have chosen that square",
     ),
   )
@@ -136,15 +136,15 @@ test "a change that can't be saved stands, and the next change tries again" with
   with_game(() => {
     sitting = sit_down()
     scenarios.set_disk_fault(:full)
-    expect answer(sitting, "f3").starts_with("\nYour season wasn't saved.\nYou rain on f3.\n")
+    expect answer(sitting, "f3").starts_with("\n{unsaved}You rain on f3.\n")
     expect answer(sitting, "undo 2").starts_with("\nYou can take back 1 at most.\n")
-    expect answer(sitting, "undo").starts_with("\nYour season wasn't saved.\nYou take back night 1")
+    expect answer(sitting, "undo").starts_with("\n{unsaved}You take back night 1")
 
     scenarios.set_disk_fault(:ok)
     expect answer(sitting, "board").starts_with("\nNight 1 of 15 ")
     expect read_file("season.txt") == new_season
     expect answer(sitting, "stay").starts_with("\nYou rain on e4.\n")
-    expect read_file("season.txt") == new_season.replace("0", "1") + "i3 e4\n"
+    expect read_file("season.txt") == file_text(["i3 e4"], taken_back: "1")
   })
 }
 
@@ -156,19 +156,19 @@ test "two saves at the same instant leave one whole season, which is then safe" 
     second.type_text("e4\n")
     scenarios.wait_for(1m, () => [first, second].all(one => one.stdout().contains("Night 2")))
     file = read_file("season.txt")
-    expect file == new_season + "i3 f3\n" or file == new_season + "i3 e4\n"
+    expect file == file_text(["i3 f3"]) or file == file_text(["i3 e4"])
 
-    (keeper, other) = if file == new_season + "i3 f3\n" { (first, second) } else { (second, first) }
+    (keeper, other) = if file == file_text(["i3 f3"]) { (first, second) } else { (second, first) }
     expect answer(other, "undo").starts_with("\n{changed}You take back")
     expect read_file("season.txt") == file
     expect answer(keeper, "undo").starts_with("\nYou take back")
-    expect read_file("season.txt") == new_season.replace("0", "1")
+    expect read_file("season.txt") == file_text(taken_back: "1")
   })
 }
 
 test "a file that appears as a season begins is resumed or refused, not replaced" with scenarios {
   set_time_limit(120s)
-  (file, exit_code) = each((new_season.replace("0", "7"), 0), ("shopping\n", 2))
+  (file, exit_code) = each((file_text(taken_back: "7"), 0), ("shopping\n", 2))
   with_game(() => {
     // The first operation finds that there's no file.
     (result, _) =
@@ -188,7 +188,7 @@ test "whatever fails, the file holds a whole season, with any change that was to
     scenarios.power_loss()
 
     // The file may be ahead of the replies, but never behind one that didn't own up.
-    seasons = [new_season, new_season + "c5 c3\n", new_season.replace("0", "1")]
+    seasons = [new_season, file_text(["c5 c3"]), file_text(taken_back: "1")]
     has_left_quietly = result.stdout.contains("\n\nThe rain moves off")
     told = if result.stdout.contains("\n\nYou take back") or has_left_quietly {
       2
@@ -212,7 +212,7 @@ test "a line that can't be saved says so once, and all of its nights stand" with
     scenarios.set_disk_fault(:full)
     told = saved.stdout.replace("The rain moves off.", "{unsaved}The rain moves off.")
     expect run_command("", input: "stay c2\nlog\n")
-      == CommandResult { exit_code: 2, stdout: "\nYour season wasn't saved.{told}" }
+      == CommandResult { exit_code: 2, stdout: "\n{unsaved}{told.trim_prefix("\n")}" }
   })
 }
 
@@ -226,7 +226,7 @@ test "whatever fails, the file holds all of a line's nights or none" with scenar
     // The first line is refused. Once any of the second has been told, both nights are safe.
     file = read_file("season.txt")
     is_told = result.stdout.contains("\n\nYou rain on c1")
-    expect file == new_season + "c3 c1\nc5 c2\n" or (file == new_season and not is_told)
+    expect file == file_text(["c3 c1", "c5 c2"]) or (file == new_season and not is_told)
   })
 }
 
@@ -248,7 +248,7 @@ table Stranger | text: Str {
   empty        | ""
   list         | "shopping\n"
   unplayed     | new_season
-  played       | "The Other Thunder 1\nplain ndutu\ntaken back 0\nc5 c3\n"
+  played       | file_text(["c5 c3"])
 }
 
 // How both sittings leave, one after the other, once the events are over.
@@ -268,8 +268,8 @@ fn Player.model_save(edit self, edit file: Text?, health: Health) -> Text {
   if health == :unreadable { return unsaved }
   if file is some(held) and held != @last_in_file { return changed }
   if health.lands {
-    @last_in_file = new_season.replace("0", "{@taken_back}")
-      + if @has_played { "c5 c3\n" } else { "" }
+    nights: List<Str> = if @has_played { ["c5 c3"] } else { [] }
+    @last_in_file = file_text(nights, taken_back: "{@taken_back}")
     file = @last_in_file
   }
 
@@ -382,7 +382,7 @@ test "a failed write never counts as a change, even if the disk fails again at o
 
     host.edit_disk(disk => { disk.failing_calls = [] })
     expect answer(sitting, "undo").starts_with("\nYou take back")
-    expect read_file("season.txt") == new_season.replace("0", "1")
+    expect read_file("season.txt") == file_text(taken_back: "1")
   })
 }
 

@@ -1,4 +1,4 @@
-import ./helpers { at, season_after }
+import ./helpers { at, pick_storm, season_after }
 import ./model { Model, course, place }
 import ./plains
 import ./views { read_plain, view_of }
@@ -24,8 +24,7 @@ test "any plain reads back as the season that was drawn" (choices: List<(u8, u8)
 test "the drawn plain is enough to work out tomorrow's grass" (choices: List<(u8, u8)>, gust: u8) {
   season = season_after(choices.first_items(season_nights - 2))
   if season.is_over() { return }
-  storms = season.storm.moves()
-  storm = storms[gust % storms.size]
+  storm = pick_storm(season, gust)
 
   seen = read_plain(draw(season, storm))
   for rain in clouds.rain_moves(season.rain) {

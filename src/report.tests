@@ -1,13 +1,17 @@
-import ./clouds { Storm }
-import ./helpers { at, herds_of, night_after, torn_for }
-import ./season { Land }
+import ./helpers { night_after, season_of, torn_for }
+import ./herds { Thousands }
 
 test "every herd's step and fate is told" {
-  var land: Land = [:bare; squares]
-  land[at("b2")] = :grass
-  sizes = herds_of([("g6", 300), ("h4", 200), ("e5", 150), ("b3", 100), ("a2", 130), ("c3", 120)])
-  before = Season.new(sizes, land, at("g5"), Storm { square: at("a1"), heading: :north })
-  after = before.after(Storm { square: at("c3"), heading: :north_east }, at("g7"))
+  sizes: [(Str, Thousands); 6] = [
+    ("g6", 300),
+    ("h4", 200),
+    ("e5", 150),
+    ("b3", 100),
+    ("a2", 130),
+    ("c3", 120),
+  ]
+  before = season_of(sizes, rain: "g5", grass_on: ["b2"])
+  after = night_after(before, "c3", "g7")
   expect night(before, after) == """
       g6 > g7   300,000 follow you              they reach the river
       h4 > h5   200,000 follow you              20,000 lie down

@@ -1,66 +1,51 @@
-import ./helpers { at, herds_of }
+import ./helpers { at, night_after, pick_moves, season_of }
 import ./model { Model, course, place }
 
-// A bare plain, with the storm about to blow along its southern edge from a1.
-fn bare_plain(sizes: [(Str, Thousands)], rain: Str) -> Season {
-  Season.new(herds_of(sizes), [:bare; squares], at(rain), Storm {
-    square: at("a1"),
-    heading: :east,
-  })
-}
-
-fn Season.play(edit self, storm: Str, rain: Str) {
-  blown = @storm.moves().first_where(next => next.square == at(storm)) else panic("no such move")
-  self = @after(blown, at(rain))
-}
-
 test "grass rises two turns after the rain passes" {
-  var season = bare_plain([("i1", 1000)], rain: "b5")
-  season.play("c1", "b5")
+  var season = season_of([("i1", 1000)], rain: "b5")
+  season = night_after(season, "c1", "b5")
   expect ["b5", "a5", "c5", "b4", "b6"].all(name => season.land[at(name)] == :wet)
   expect season.land.count(ground => ground != :bare) == 5
 
-  season.play("e1", "e5")
+  season = night_after(season, "e1", "e5")
   expect ["b5", "a5", "c5", "b4", "b6"].all(name => season.land[at(name)] == :grass)
   expect season.land.count(ground => ground == :grass) == 5
 }
 
 test "rain on standing grass brings new grass, though the old is eaten" {
-  var land: Land = [:bare; squares]
-  land[at("h4")] = :grass
-  storm = Storm { square: at("a1"), heading: :east }
-  var season = Season.new(herds_of([("h2", 1000)]), land, at("h4"), storm)
-  season.play("a3", "h4")
-  season.play("a5", "h6")  // The herd follows the rain onto h4, and eats it.
+  var season = season_of([("h2", 1000)], rain: "h4", grass_on: ["h4"])
+  season = night_after(season, "a3", "h4")
+  season = night_after(season, "a5", "h6")  // The herd follows the rain onto h4, and eats it.
   expect season.herds[at("h4")] == 900
   expect season.land[at("h4")] == :grass and season.land[at("g4")] == :grass
 }
 
 test "no grass rises while the rain stays" {
-  var season = bare_plain([("i1", 1000)], rain: "b5")
-  for storm in ["c1", "e1", "g1"] { season.play(storm, "b5") }
+  var season = season_of([("i1", 1000)], rain: "b5")
+  for storm in ["c1", "e1", "g1"] { season = night_after(season, storm, "b5") }
   expect not season.land.has(:grass)
 }
 
 test "the impostor can lead a herd onto grass that the rain prepared" {
-  var season = bare_plain([("g2", 1000)], rain: "g3")
-  season.play("c1", "f1")  // It follows the rain to g1, which is only wet.
+  var season = season_of([("g2", 1000)], rain: "g3")
+  season = night_after(season, "c1", "f1")  // It follows the rain to g1, which is only wet.
   expect season.herds[at("g1")] == 900
 
-  season.play("e1", "g3")  // It's torn, and the ground is still wet.
+  season = night_after(season, "e1", "g3")  // It's torn, and the ground is still wet.
   expect season.herds[at("g1")] == 810
 
-  season.play("e3", "i4")  // It's nearer to the storm, which leads it to g2, wet since last night.
+  // It's nearer to the storm, which leads it to g2, wet since last night.
+  season = night_after(season, "e3", "i4")
   expect season.herds[at("g2")] == 729
 
-  season.play("g5", "i7")  // The storm leads it on to g3, where it grazes.
+  season = night_after(season, "g5", "i7")  // The storm leads it on to g3, where it grazes.
   expect season.herds[at("g3")] == 729
   expect season.land[at("g3")] == :bare
 }
 
 test "a herd that steps into the river has arrived" {
-  var season = bare_plain([("e6", 500), ("b2", 499), ("c2", 1)], rain: "e5")
-  season.play("c1", "e7")
+  var season = season_of([("e6", 500), ("b2", 499), ("c2", 1)], rain: "e5")
+  season = night_after(season, "c1", "e7")
   expect (season.living(), season.arrived, season.lost) == (449, 500, 51)
   expect season.is_won() and not season.is_over()
 }
@@ -80,11 +65,9 @@ test "any season agrees with the model" (
 
   var season = Season.new(sizes, land, first_rain, first_storm)
   var expected = Model(season)
-  for (storm_choice, rain_choice) in choices {
+  for choice in choices {
     if season.is_over() { break }
-    storms = season.storm.moves()
-    rains = clouds.rain_moves(season.rain)
-    (storm, rain) = (storms[storm_choice % storms.size], rains[rain_choice % rains.size])
+    (storm, rain) = pick_moves(season, choice)
     expect expected.storm.moves().has(course(storm)) and expected.rain.rain_moves().has(place(rain))
 
     in_time = expected.in_time()

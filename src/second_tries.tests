@@ -1,17 +1,5 @@
 // What a player sees of undo, the log and a line of moves, in the first nights on ndutu.
-import ./commands
-import ./game { Game }
-import ./replies
-
-// Returns the game's reply to each of these lines.
-fn replies_to(lines: [Str]) -> List<Text> {
-  var game = Game(:ndutu)
-  lines.map(line => replies.respond(edit game, commands.parse(line)))
-}
-
-fn prompt(square: Str) -> Text {
-  "You are over {square}. Where to? (a square, stay, try SQUARE, why, undo, help, quit)"
-}
+import ./helpers { prompt, replies_to }
 
 test "the log and why go by the nights that stand" {
   set_time_limit(120s)

@@ -1,23 +1,17 @@
-import ./board { squares }
 import ./clouds { Storm }
-import ./helpers { at, herds_of, season_after, torn_for }
+import ./helpers { night_after, season_after, season_of, torn_for }
 import ./herds { Thousands }
 import ./grass { Ground }
 import ./season { Season }
 
-fn said_of(sizes: [(Str, Thousands)], ground: Ground, rain: Str) -> Text {
-  storm = Storm { square: at("a1"), heading: :east }
-  foretell(Prophecy(Season.new(herds_of(sizes), [ground; squares], at(rain), storm)))
-}
-
 test "the storm counts those who will starve where the rain can't help them" {
   // The rain is too far off to have any grass ready, so 100 + 90 + 81 + 73 lie down.
-  expect said_of([("a1", 1000)], :bare, rain: "i7")
+  expect foretell(Prophecy(season_of([("a1", 1000)], rain: "i7")))
     == "In four nights, three hundred and forty-four thousand of these lie down."
 }
 
 test "the storm admits what it can't prevent" {
-  expect said_of([("i6", 1000)], :bare, rain: "i7")
+  expect foretell(Prophecy(season_of([("i6", 1000)], rain: "i7")))
     == "Tonight, none of these lie down. And one million drink, and that's your half."
       + " I looked for another way."
 }
@@ -52,10 +46,7 @@ test "those who drink don't include any who have already arrived" {
     ),
     (600, "I can spare you the three hundred and sixty thousand who drink."),
   )
-  storm = Storm { square: at("a1"), heading: :east }
-  sizes = herds_of([("i6", first), ("i5", 1000 - first)])
-  start = Season.new(sizes, [:bare; squares], at("i7"), storm)
-  morning = start.after(Storm { ..storm, square: at("c1") }, at("i7"))
+  morning = night_after(season_of([("i6", first), ("i5", 1000 - first)], rain: "i7"), "c1", "i7")
   expect foretell(Prophecy(morning)) == "Tonight, none of these lie down. {aside}"
 }
 
@@ -90,10 +81,8 @@ test "what's spoken is what happens when the line is played out" (choices: List<
 }
 
 test "a reckoning gives both the number that was foretold and the real one" {
-  storm = Storm { square: at("a1"), heading: :east }
-  bare = Season.new(herds_of([("a1", 1000)]), [:bare; squares], at("i7"), storm)
-  lush = Season.new(bare.herds, [:grass; squares], bare.rain, storm)
-  (famine, plenty) = (Prophecy(bare), Prophecy(lush))
+  famine = Prophecy(season_of([("a1", 1000)], rain: "i7"))
+  plenty = Prophecy(season_of([("a1", 1000)], rain: "i7", ground: :grass))
   expect reckon(famine, plenty.end())
     == "Four nights ago I said three hundred and forty-four thousand. It was none. I am patient."
 }
@@ -140,9 +129,6 @@ fn fed_for(nights: Int, season: Season) -> Season? {
 test "the farewell says that some drank only if some did" {
   (size, opening_words) =
     each((0, "I only ever"), (1, "Some of them drank."), (500, "They will never know"))
-  storm = Storm { square: at("a1"), heading: :east }
-  start =
-    Season.new(herds_of([("i6", size), ("a2", 1000 - size)]), [:bare; squares], at("i7"), storm)
-  expect farewell(start.after(Storm { ..storm, square: at("c1") }, at("i7")))
-    .starts_with(opening_words)
+  start = season_of([("i6", size), ("a2", 1000 - size)], rain: "i7")
+  expect farewell(night_after(start, "c1", "i7")).starts_with(opening_words)
 }

@@ -1,12 +1,11 @@
 // Plays whole games as a player would, knowing only what's printed, and holds it all to the model.
-import ./commands
 import ./game { Game }
+import ./helpers { final_prompt, hear, unwrapped }
 import ./model { Course, Model, Place }
 import ./numbers { thousands_in_words }
 import ./plains { Plain }
 import ./views { in_figures, read_plain, tally_of, view_of }
 import ./pages
-import ./replies
 
 // One night of a line, as `why` shows it.
 data Row { night: Int, storm: Text, rain: Text, fallen: Int, drinking: Int }
@@ -15,8 +14,6 @@ data Row { night: Int, storm: Text, rain: Text, fallen: Int, drinking: Int }
 data Heard { start: Model, rows: List<Row> }
 
 fn name(spot: Place) -> Text { "{Char("abcdefghi"[spot.x])}{spot.y + 1}" }
-
-fn unwrapped(text: Str) -> Text { text.words().list().join(" ") }
 
 fn speaks_of_another_night(text: Str) -> Bool {
   ["tomorrow", "again", "each night"].any(words => unwrapped(text).contains(words))
@@ -114,7 +111,7 @@ fn play_checked(plain: Plain, moves: Str) -> Text {
   var game = Game(plain), state = Model(plain.opening())
   var page = pages.introduction(game), history = List<Heard>(), played = List<Row>()
   while not state.is_over() {
-    why = replies.respond(edit game, :why).split_text("\n\n").map(passage => "{passage}")
+    why = hear(edit game, "why").split_text("\n\n").map(passage => "{passage}")
     heard = Heard { start: state, rows: read_rows(why[0]) }
     expect unwrapped(why[0])
       .ends_with("in all {in_figures(heard.fallen())} {in_figures(heard.drinking())}")
@@ -125,7 +122,7 @@ fn play_checked(plain: Plain, moves: Str) -> Text {
     storm = storm_move(state, heard.rows[0].storm)
     expect page.contains("blows {model.compass[storm.bearing / 45]} to {name(storm.place)},")
     expect read_plain(page) == view_of(state, storm)
-    expect page.ends_with(replies.respond(edit game, :board))
+    expect page.ends_with(hear(edit game, "board"))
 
     // Nothing promises another night unless the season has one.
     expect speaks_of_another_night(why[0]) == state.has_tomorrow()
@@ -133,12 +130,8 @@ fn play_checked(plain: Plain, moves: Str) -> Text {
 
     square = moves.words().get(state.nights) else name(state.rain)
     next = state.after(storm, rain_move(state, square))
-    check_report(
-      replies.respond(edit game, commands.parse("try {square}")).cut_text("\n\n").0,
-      state,
-      next,
-    )
-    page = replies.respond(edit game, commands.parse(square))
+    check_report(hear(edit game, "try {square}").cut_text("\n\n").0, state, next)
+    page = hear(edit game, square)
     check_report(page.cut_text("\n\n").0, state, next)
     played.push(Row {
       night: next.nights,
@@ -150,7 +143,7 @@ fn play_checked(plain: Plain, moves: Str) -> Text {
 
     state = next
 
-    expect read_rows(replies.respond(edit game, :log)) == played
+    expect read_rows(hear(edit game, "log")) == played
     expect game.season.is_over() == state.is_over() and page.contains(tally_of(state))
     if history.get(history.size - 4) is some(due) and due.rows.size == 4 {
       expect unwrapped(page).contains(due.reckoning(state))
@@ -159,7 +152,7 @@ fn play_checked(plain: Plain, moves: Str) -> Text {
     }
   }
 
-  ending = page.strip_suffix("\n\nThe season is done. (undo, log, quit)") else panic("no prompt")
+  ending = page.strip_suffix("\n\n{final_prompt}") else panic("no prompt")
   ending.lines().last() else panic("no verdict")
 }
 
