@@ -61,18 +61,18 @@ Commands:
   nothing and says how many do. A `stay` is given as its square.
 - The program leaves only on `quit` or the end of input. After the ending, any line of moves,
   `try SQUARE` or `why` gets "No night is left to play." once, even for a square out of reach.
-- The exit code is 0 whoever wins. It's 2 for a wrong option, input that can't be read, or a save
-  file that's refused, can't be read or can't be begun as the game starts. It's 101 if output can't
-  be written, and 141 if its pipe closes.
+- The exit code is 0 whoever wins. As for a season that's left unsaved, it's 2 for a wrong option,
+  input that can't be read, or a save file that's refused, can't be read or can't be begun as the
+  game starts. It's 101 if output can't be written, and 141 if its pipe closes.
 
 The save file:
 - It has to be just as the game writes it: lower-case squares, single spaces, no leading zeros, no
   blank lines, and a bare newline after every line. Its count may be of any size.
 - A refusal names the first line that's missing, if none before it is bad. A bad file is refused for
   that, whatever `--plain` says.
-- A line that plays or takes back nights is saved once, however many they are. Only the next such
-  line, `quit` or the end of input tries a failed save again. A signal, or input or output that
-  fails, doesn't.
+- A line that plays or takes back nights is saved once, before its reply. If that fails, the change
+  stands, and only the next such line, `quit` or the end of input tries again. A signal, or input or
+  output that fails, doesn't.
 - A save judges the file by its bytes alone. Another game's write is a change even if it's the very
   season that this one would write. A file that appears before a new season's first write is resumed
   or refused, as if it had been there from the start.

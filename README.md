@@ -1,14 +1,82 @@
 # The Other Thunder
 
-A terminal game. You are the rain, leading a million wildebeest north. Your opponent is a storm with
-no water in it, and the herds can't tell you apart. It searches four nights ahead, and says what it
-finds: "In four nights, ninety thousand of these lie down." Bring half the million to the river
-within fifteen nights.
+The Other Thunder is a game for the terminal. You are the rain, and you lead a million wildebeest
+north across a plain. Your opponent is a storm with no water in it, and the herds can't tell you
+apart. It searches four nights ahead and tells you what it finds, which is its prophecy. You win if
+you bring half the million to the river within a season of fifteen nights.
 
     stet build
-    tmp/main                     # ndutu, the kindest plain
-    tmp/main --plain seronera    # harder, and grumeti is the hardest
-    tmp/main --save season.txt   # keep the season, or return to it
+    tmp/main                     # play on ndutu, the kindest plain
+    tmp/main --plain seronera    # play on a harder one; grumeti is the hardest
+    tmp/main --save season.txt   # keep the season in a file, or return to it
+
+## A first night
+Run `tmp/main`, and after its welcome you see the plain. Each row has the sky above and the ground
+below, and the river is row 7. Here the player types `f3`, which moves the rain to that square.
+
+```text
+Night 1 of 15     Living 1,000,000   Arrived 0   Lost 0
+   |       |       |       |       |       |       |       |       |       |
+ 7 |~~~~~~~|~~~~~~~|~~~~~~~|~~~~~~~|~~~~~~~|~~~~~~~|~~~~~~~|~~~~~~~|~~~~~~~|
+   |       |       |       |       |       |       |       |       |       |
+ 6 |_______|_______|_______|_______|_______|_______|_______|_______|_______|
+   |       |       |       |       |       |       |       |       |       |
+ 5 |_______|_______|"""""""|_______|_______|_______|"""""""|_______|_______|
+   |       |       |       |       |(RAIN) |       |       |       |       |
+ 4 |_______|"""""""|_______|_______|_______|"""""""|_______|"""""""|_______|
+   |       |       |       |       |       |       |   ?   |       | <DRY> |
+ 3 |"""""""|__180__|_______|_______|_______|"""""""|_______|__170__|_______|
+   |       |       |       |       |       |       |       |       |       |
+ 2 |_______|"""""""|__150__|"""""""|__220__|_______|"""""""|_______|"""""""|
+   |       |       |       |       |       |       |   ?   |       |   ?   |
+ 1 |_______|_______|"""""""|__140__|"""""""|_______|__140__|"""""""|_______|
+       a       b       c       d       e       f       g       h       i
+___ bare  ,,, wet  """ grass  "," wet grass
+200 herd, in thousands  ? storm's next squares
+
+The dry storm blows south to i3, and says quietly:
+  "In four nights, one hundred and ninety-eight thousand of these lie down."
+
+You are over e4. Where to? (a square, stay, try SQUARE, why, undo, help, quit)
+f3
+
+You rain on f3.
+  h3 > i3   170,000 follow the storm        17,000 lie down
+  e2 > e3   220,000 follow you              22,000 lie down
+  b3 > c3   180,000 follow you              18,000 lie down
+  g1 > g2   140,000 follow you              they graze
+  d1 > d2   140,000 follow you
+  c2 > d2   150,000 follow you              as one herd, they graze
+
+Night 2 of 15     Living 943,000   Arrived 0   Lost 57,000
+   |       |       |       |       |       |       |       |       |       |
+ 7 |~~~~~~~|~~~~~~~|~~~~~~~|~~~~~~~|~~~~~~~|~~~~~~~|~~~~~~~|~~~~~~~|~~~~~~~|
+   |       |       |       |       |       |       |       |       |       |
+ 6 |_______|_______|_______|_______|_______|_______|_______|_______|_______|
+   |       |       |       |       |       |       |       |       |       |
+ 5 |_______|_______|"""""""|_______|_______|_______|"""""""|_______|_______|
+   |       |       |       |       |       |       |       |       |       |
+ 4 |_______|"""""""|_______|_______|_______|",",","|_______|"""""""|_______|
+   |       |       |       |       |       |(RAIN) |       |       |       |
+ 3 |"""""""|_______|__162__|_______|,,198,,|",",","|,,,,,,,|_______|__153__|
+   |       |       |       |       |       |       |       |       |       |
+ 2 |_______|"""""""|_______|__290__|_______|,,,,,,,|__140__|_______|"""""""|
+   |       |       |       |       |       |       |   ?   |       | <DRY> |
+ 1 |_______|_______|"""""""|_______|"""""""|_______|_______|"""""""|_______|
+       a       b       c       d       e       f       g       h       i
+___ bare  ,,, wet  """ grass  "," wet grass
+200 herd, in thousands  ? storm's next squares
+
+The dry storm blows south to i1, and says quietly:
+  "In four nights, two hundred and fifty-six thousand of these lie down. I
+   can spare you the two hundred and seventy-four thousand who drink."
+
+You are over f3. Where to? (a square, stay, try SQUARE, why, undo, help, quit)
+```
+
+Five herds were nearer to the rain and followed it, and one followed the storm. Those that stepped
+onto grass were fed, and the others dwindled. The rain has wet five squares, which will have grass
+once it has moved on.
 
 ## How to play
 A step is one square north, south, east or west. Each night:
@@ -24,8 +92,6 @@ A step is one square north, south, east or west. Each night:
 5. You wet your square and the four beside it, whether or not grass stands there, but never the
    river. Wet a square on night 1 and be gone on night 2, and it has grass from night 3 on, even if
    a herd grazed it on night 2. Grass stands until it's eaten, and a square holds one meal at most.
-
-The plain shows `___` for bare ground, `,,,` for wet, `"""` for grass and `","` for wet grass.
 
 A herd at your heels finds only mud. Water ahead of it, or where the storm is about to lead it.
 
@@ -59,107 +125,100 @@ line for each night that stands, with the storm's square and the rain's:
     i3 f3
     i1 g4
 
-Resuming plays those nights again, so a long season takes a few seconds. A file in any other form,
-or with a night that couldn't have been played, is refused with its first bad line. So is a
-`--plain` that isn't the file's, with the file's plain. But a file that's cut just after its third
-line, or a later one, resumes as a shorter season.
+Resuming plays those nights again, so a long season takes a few seconds. The game refuses a file
+that's in any other form, or has a night that couldn't have been played, and names its first bad
+line. It also refuses a `--plain` that isn't the file's, and names the file's plain.
 
-A save replaces the file only if it holds just what this sitting last read from it or wrote to it,
-and writes afresh one that's gone. If it has changed, can't be read or is no longer an ordinary file,
-it's left alone. Then, or if the write fails, the game says so and goes on, and the next night or
-undo tries again. The look and the write are two steps, so of two sittings that save at the same
-instant, one may still overwrite the other with no warning.
+A save replaces the file only if it holds just what this sitting (this run of the game) last read
+from it or wrote to it. A file that's gone is written afresh. One that has changed, can't be read or
+is no longer an ordinary file is left alone. Then, or if the write fails, the game says so and goes
+on, and the next night or undo tries again.
 
 If the latest save failed or was refused, `quit` and the end of input try once more. If that doesn't
 work either, the farewell begins with the warning, and the exit code is 2. With nothing unsaved,
 leaving touches no file. Ctrl-C never saves.
 
+Saving has two limits:
+- A file that's cut just after its third line, or a later one, resumes as a shorter season.
+- A save looks at the file and then writes it, so of two sittings that save at the same instant, one
+  may still overwrite the other with no warning.
+
 ## What's proved
-These rules are proved of the game as it's held in memory. Turning what you type into moves, and
-turning the game into words, pictures and a file's text, are only tested.
+`stet prove` proves these rules for every game. They're about the game as it's held in memory.
+Turning it into text, and text back into moves, is only tested.
 
-The herds, the grass and the clouds:
+**The plain**
 - The living, the arrived and the lost always total one million.
-- Every herd takes one step toward the nearer thunder, or stands still if it's torn or right under
-  that cloud. Nearer means by the shortest walk, and the step closes the longer gap, or goes north
-  or south on a tie. Swapping the two storms changes no herd's step.
-- After a night, each square holds just those who walked to it, less a tenth (rounded up to a
-  thousand) if it had no grass. Just those who walked into the river have arrived.
-- After a night, just the rain's square and the four beside it are wet, with or without grass, and
-  never the river. Grass rises just on wet squares that the rain has left, even if they were grazed
-  that night, and stands until a herd eats it.
-- Over any three nights, a herd on the plain is fed on the third just where the rain fell on the
-  first and not on the second, or where grass stood uneaten through the second.
-- The storm has just the moves given above, and always has one. It's cornered only on the four
-  squares at a corner, while blowing diagonally into it. No night is played with an illegal move.
-- The news that fewer than half are left says that no herd can arrive in time just when each is more
-  steps from the river than there are nights left. From such a plain nobody arrives, whatever the
-  clouds do. That the news is printed with its own night is only tested.
+- Each night, the clouds move, the herds walk, eat, starve and arrive, and the grass rises, just as
+  the five rules above say. A herd takes the same step if the two storms swap places.
+- The storm always has a move, and is cornered only when it blows diagonally into a corner.
+- The news that fewer than half are left says that no herd can arrive just when each is more steps
+  from the river than there are nights left. Nobody arrives from such a plain.
 
-The storm's search and its prophecies:
-- Every prophecy comes from the line of play that the storm's search found for the plain as it
-  stands. That line follows the rules for four nights, or to the end of the game, and the storm
-  plays its first move. The counts of who lie down and who drink are that line's.
-- Every move on that line is a best one, out of all the legal moves, by the storm's measure in
-  src/minimax.stet. That measure asks first whether half can still arrive, and then counts heads and
-  how near the river they are.
-- If the storm has a move that puts half out of reach within four nights, whatever you do, it plays
-  such a move. Half is out of reach when too few are alive and near enough to walk to the river in
-  time. That it then stays out of reach is only tested. The storm can miss a win that takes longer.
-- What the storm adds to a prophecy, such as that you'll no longer have half, is true of its line.
-- Playing a night changes no earlier prophecy. `why` uses only tonight's and last night's, and when
-  the storm says "Four nights ago I said...", it uses the one from four nights ago.
+**The storm**
+- Every prophecy comes from the legal line of play that the storm's search found for the plain as it
+  stands. The line runs for four nights, or to the end of the game, and the storm plays its first
+  move. The prophecy's counts, and anything that the storm adds to it, are true of that line.
+- Every move on that line is a best one by the measure in src/minimax.stet, which asks first whether
+  half can still arrive, and then counts heads and how near the river they are.
+- If the storm can make sure that within four nights fewer than half have arrived or are near enough
+  to arrive in time, it plays a move that does so. It can miss a win that takes longer.
+- Playing a night changes no earlier prophecy. `why` uses tonight's and last night's, and "Four
+  nights ago I said..." uses the one from four nights ago.
 - Each night is played with the same plain and storm that were handed over to be drawn.
 
-Your moves and undos:
-- Until the ending, a move of up to three steps plays exactly one night. Several moves typed
-  together play a night each, in order, until the season ends, and reach the position that they
-  would one at a time. If one of them is out of reach before the ending, the game is left as it was.
+**Moves and undos**
+- A line of moves plays a night for each, in order, until the season ends. If one is out of reach
+  before then, the game is left as it was.
 - `undo N` goes back exactly N nights, if that many stand, and adds N to the count of nights taken
-  back. Only moves and undos change the game.
-- No command lowers that count. That it's kept from one sitting to the next is only tested.
-- Two games on one plain with the same moves standing have the same position and prophecies,
-  whatever was undone, resumed or typed together.
+  back. No command lowers that count, and only moves and undos change the game.
+- Two games on one plain with the same moves standing have the same position and prophecies.
 
-Your save file:
-- A file that's accepted gives a season that could have been played from a plain's opening, against
-  the storm's own moves. That it's the season that you saved, and which files are accepted, is only
-  tested.
-- Nothing is written until the file has been accepted or found not to exist, so a refused file is
-  left untouched.
-- Every save looks at the file first. It writes only if it finds none, or finds a season that this
-  sitting resumed from or tried to write. That it has to be the latest of those, and that the save
-  then goes ahead, is only tested.
-- When you leave a game with `--save`, by `quit` or the end of input, either any nights and undos
+**The save file**
+- A file that's accepted gives a season that could have been played against this storm.
+- Nothing is written until the file has been accepted or found not to exist. Without `--save`, no
+  file is written and no save file is read.
+- Every save looks at the file first, and writes only if it finds none, or finds a season that this
+  sitting resumed from or tried to write. It writes by Stet's `io.save`, which replaces a file
+  whole.
+- When you leave a game with `--save` by `quit` or the end of input, either your nights and undos
   have been saved, or the farewell begins "Your season wasn't saved".
-- Without `--save`, no file is written, and no save file is read.
-- The game writes a file only through Stet's `io.save`, which replaces it whole. That it saves after
-  each line of moves and each undo, before it replies, is only tested.
 
-The proofs don't say that the game always finishes a reply. Working out a night and the storm's
-search are proved not to crash, short of running out of stack or memory. Printing them isn't.
+Working out a night and the storm's search are proved not to crash, short of running out of stack or
+memory. Nothing proves that the game always finishes a reply.
 
 ## What's only tested
-- Reading commands, and all that's printed, including who has won. Three whole games, one on each
-  plain, are followed from their text alone and compared with a separate model of the rules: each
-  night's plain and `?` marks, each herd's step, the prophecy, the line that `why` shows, the
-  reckoning and the log. Generated plains are read back too, and every aside and remark of the
-  storm's has an example.
-- That after generated moves and undos in a season's last three nights, the game answers as a fresh
-  one does, and that a resumed season answers as it did before.
-- That a line of moves is told as its nights would be one at a time, less the plains, the storm's
-  words and the prompts between them. That a word that isn't a move spoils the whole line.
-- The file's form, and the line that a refusal names.
-- That the file holds a whole season after a kill, a power cut or a failing disk, on a simulated
-  machine, and is never behind a reply that didn't say so. It has all of a line's nights or none.
-- Which saves are refused, and with which warning, against a model of two sittings, another
-  program's edits and a failing disk. That a sitting's own failed write isn't taken for a change.
-- That leaving tries once more just if something is unsaved, and the program's exit code.
-- That a drawn plain is enough to work out tomorrow's grass, for each move that you could make.
-- That the model agrees with the rules on generated seasons, and with the four-night search in six
-  positions.
-- That each plain can be won, and that marching north ahead of the largest herd loses on all three.
-- That no march wins, whatever its first move and its pace due north. This takes over a minute, so
-  it's in slow/marches.stet, which is run by hand.
+`stet test --scripts` checks the rest on examples and on generated games. Many of the tests compare
+the game with a separate model of the rules.
 
-That a plain begins with exactly a million is checked when the game starts.
+- **What you type and see.** Reading commands is only tested, and so is all that's printed,
+  including who has won and when the news comes. A whole game on each plain is followed from its
+  text alone. Other tests check that a drawn plain is enough to work out tomorrow's grass, and that
+  the replies after undos, resumes and lines of moves are those of the same nights played one at a
+  time.
+- **Reading a save file.** The tests check the file's form, which files are refused and at which
+  line, and that a file gives back the season and the count that you saved.
+- **Writing it.** The tests check that a save comes before its reply, goes ahead when it should, and
+  replaces only the latest text of its own sitting. They kill the game, cut the power and fail the
+  disk on a simulated machine, where the file has to hold a whole season, with all of a line's
+  nights or none. They also check each warning, the last try on leaving, and the exit code.
+- **Winning and losing.** The tests win on each plain, and check that herds that are too late stay
+  too late. They lose on each by marching north ahead of the largest herd. slow/marches.stet finds
+  that no march due north wins, whatever its first move and its pace. It takes minutes, so it's run
+  by hand.
+
+The game checks as it starts that its plain has exactly a million.
+
+## Finding your way in the code
+| In src/ | What's there |
+|-|-|
+| main, sitting | the options, and the loop that reads a line, saves and replies |
+| commands, replies | what can be typed, and the answer to each command |
+| game, game_specs | the moves and undos that change a game, and the terms of their claims |
+| season, herds, grass, clouds, board, plains | the rules of a night, and the three plains |
+| search, minimax, prophecy | the storm's search, its spec, and what it finds |
+| pages, picture, report, voice, numbers | all the other words and pictures |
+| saves, save_format | the care of a save file, and its form |
+
+The tests are in src/ too, and are named for their subjects, as undo.tests is. The scripts in test/
+run the built game. NOTES.md has the rules that must always hold, and the finer points of play.
